@@ -1,0 +1,3 @@
+# Meeting Caption Cleanup
+
+A library, for Go programs, that turns rolling WebVTT meeting captions into steady ones.
