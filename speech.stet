@@ -1,0 +1,17 @@
+// The words of a meeting, and the cues that they arrive in.
+
+import unicode
+
+// A time from the start of the recording, or a length of time. WebVTT has nothing finer than a
+// millisecond, so whatever holds of these numbers also holds of the times that are written.
+pub type Millis = Int
+
+// The name in a voice tag, which all of its words share. It's empty if nobody was named.
+pub type Speaker = Frozen<Text>
+
+pub data Word { speaker: Speaker, text: Text }
+
+// Divides text into words at its whitespace.
+pub fn split_words(speaker: Speaker, text: Str) -> List<Word> {
+  unicode.words(text).map(word => Word { speaker, text: word })
+}

@@ -1,0 +1,78 @@
+// Reads the text of one cue: its voice tags, its other markup and its escapes.
+
+import html
+import unicode
+import /speech { Speaker, Word }
+import ./timestamp
+
+type Tag = voice(Speaker) | voice_end | separator | decoration
+
+// Returns a cue's words, each under the innermost voice that's open around it.
+pub fn parse(text: Str) -> List<Word> {
+  var reading = Reading {}
+  for piece in text.split_inclusive('>') {
+    (plain, tag) = cut_tag(piece)
+    reading.pending.add(html.unescape(plain))
+    if tag is some(found) { reading.apply(found) }
+  }
+
+  reading.flush()
+  reading.words
+}
+
+// Text waits in `pending` until the voice changes, since a tag may stand in the middle of a word.
+type Reading { words: List<Word> = [], voices: List<Speaker> = [], pending: Text = "" }
+
+fn Reading.apply(edit self, tag: Tag) {
+  match tag {
+    :voice(speaker) => {
+      @flush()
+      @voices.push(speaker)
+    }
+    :voice_end => {
+      @flush()
+      _ = @voices.pop()
+    }
+    :separator => @pending.push(' ')
+    :decoration => {}
+  }
+}
+
+fn Reading.flush(edit self) {
+  speaker: Speaker = @voices.last() else Frozen.of("")
+  @words.append(speech.split_words(speaker, @pending))
+  @pending.clear()
+}
+
+// Cuts off the tag that a piece ends with, if any. A browser hides everything after any "<", which
+// would lose the words of "x < 5" or "<inaudible>". So only a tag that we know counts as one.
+fn cut_tag(piece: Str) -> (Str, Tag?) {
+  open = piece.strip_suffix(">") else return (piece, none)
+  for at, byte in open.bytes {
+    if byte == '<' and parse_tag(open[at + 1..]) is some(tag) { return (open[..at], tag) }
+  }
+
+  (piece, none)
+}
+
+const name_bytes = ascii_set_where(c => c is not ('.' | '<' | ' ' | '\t' | '\n'))
+const time_bytes = ascii_set("0123456789:.,")
+
+// Reads what stands between "<" and ">", such as "v.loud Ann Lee".
+fn parse_tag(inside: Str) -> Tag? {
+  is_time = inside.bytes.skip(0, time_bytes) == inside.size and timestamp.parse(inside) is not none
+  if is_time { return :decoration }
+
+  name = inside[..inside.bytes.skip(0, name_bytes)]
+  match name.trim_prefix("/") {
+    "v" => if name == "v" { :voice(voice_name(inside)) } else { :voice_end }
+    "br" | "br/" | "rt" => :separator
+    "b" | "c" | "i" | "u" | "font" | "lang" | "ruby" => :decoration
+    else => none
+  }
+}
+
+fn voice_name(tag: Str) -> Speaker {
+  annotation = tag.words_n(2).get(1) else ""
+  Frozen.of(unicode.words(html.unescape(annotation)).join(" "))
+}

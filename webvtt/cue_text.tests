@@ -1,0 +1,30 @@
+fn heard(text: Str) -> Text {
+  parse(text).map(word => "{word.speaker}:{word.text}").join(" ")
+}
+
+test "a voice tag names the speaker until it's closed" {
+  expect heard("<v Ann>good\nmorning</v> [door]") == "Ann:good Ann:morning :[door]"
+  expect heard("<v Ann>yes<v Bob>no</v>well") == "Ann:yes Bob:no Ann:well"
+  expect heard("</v>who <v>knows") == ":who :knows"
+}
+
+test "a name leaves out classes and extra spaces, and has its escapes decoded" {
+  expect heard("<v.loud.first \tAnn   Lee >hi") == "Ann Lee:hi"
+  expect heard("<v Dr. Lee, R&amp;D <lab&gt;>hi") == "Dr. Lee, R&D <lab>:hi"
+}
+
+test "other tags are removed without dividing a word" {
+  expect heard("un<b>believ</b>able<00:00:01.500><c.red> news</c>") == ":unbelievable :news"
+  expect heard("<lang fr>oui</lang><br>yes") == ":oui :yes"
+  expect heard("<ruby>WWW<rt>web</rt></ruby>") == ":WWW :web"
+}
+
+test "escapes are decoded once, and never become tags" {
+  expect heard("&lt;v&#32;Bob&gt; &amp;lt; caf&eacute; it&#x27;s") == ":<v :Bob> :&lt; :café :it's"
+  expect heard("R&D&nbsp;&#10;team&nbsp;") == ":R&D :team"
+}
+
+test "angle brackets that aren't a known tag stay as words" {
+  expect heard("<v Ann>x < 5 or y > 3</v>") == "Ann:x Ann:< Ann:5 Ann:or Ann:y Ann:> Ann:3"
+  expect heard("<inaudible> <5> <3 <i>ok</i> <very") == ":<inaudible> :<5> :<3 :ok :<very"
+}

@@ -1,0 +1,35 @@
+// WebVTT's timestamps, such as 01:02:03.456.
+
+import /speech { Millis }
+
+// Reads a timestamp, whose hours are optional. Unpadded fields and a decimal comma are accepted,
+// since they have only one meaning. A short fraction isn't: some programs mean 50 ms by ".50".
+pub fn parse(text: Str) -> Millis? {
+  claim if result is some(time) { time >= 0 }
+
+  (clock, rest) = text.cut_in(decimal_marks)
+  fraction = try rest
+  if fraction.size != 3 { return none }
+
+  (hours, minutes, seconds) = match clock.split(':').list() {
+    [h, m, s] => (try field(h), try field(m), try field(s))
+    [m, s] => (0, try field(m), try field(s))
+    else => return none
+  }
+
+  if minutes > 59 or seconds > 59 { return none }
+
+  ((hours * 60 + minutes) * 60 + seconds) * 1000 + (try field(fraction))
+}
+
+const decimal_marks = ascii_set(".,")
+
+// A field has to fit in 32 bits, which keeps every sum of times far from overflowing.
+fn field(digits: Str) -> Int? { Int(try u32.of(try digits.to_u64())) }
+
+pub fn format(time: Millis) -> Text {
+  require time >= 0
+
+  (hours, minutes, seconds) = (time / 3_600_000, time / 60_000 % 60, time / 1000 % 60)
+  "{hours.zero_pad(2)}:{minutes.zero_pad(2)}:{seconds.zero_pad(2)}.{(time % 1000).zero_pad(3)}"
+}
