@@ -11,6 +11,9 @@ pub type Speaker = Frozen<Text>
 
 pub data Word { speaker: Speaker, text: Text }
 
+// A cue as a file gives it. In a damaged file, it may end before it starts.
+pub data Cue { start: Millis, end: Millis, words: List<Word> }
+
 // Divides text into words at its whitespace.
 pub fn split_words(speaker: Speaker, text: Str) -> List<Word> {
   unicode.words(text).map(word => Word { speaker, text: word })

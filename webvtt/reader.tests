@@ -1,0 +1,64 @@
+fn outline(file: [u8]) -> List<Text> {
+  parse(file).map(cue => "{cue.start}-{cue.end} {cue.words.map(word => word.text).join(" ")}")
+}
+
+const every_part = """
+  WEBVTT - weekly meeting
+  Kind: captions
+
+  STYLE
+  ::cue(b) \{ color: red }
+
+  REGION
+  id:bottom scroll:up
+
+  NOTE made by
+  a --> machine
+
+  intro/1
+  00:01.000 --> 00:00:02.500 align:start region:bottom
+  <v Ann>good
+  morning</v>
+
+
+  00:02.500-->00:04.000
+  NOTE this
+  draft --> final
+  00:04.000 --> 00:05.000
+  """
+
+test "every part of a file is read, whatever its line endings" {
+  file = "{each("", "\u{feff}")}{every_part.replace("\n", each("\n", "\r\n", "\r"))}"
+  expect outline(file)
+    == ["1000-2500 good morning", "2500-4000 NOTE this draft --> final", "4000-5000 "]
+}
+
+test "a file may have no cues" { expect parse(each("WEBVTT", "WEBVTT\n\n \n")).is_empty() }
+
+test "a line of spaces doesn't end a cue" {
+  expect outline("WEBVTT\n00:01.000 --> 00:02.000\n \nhello") == ["1000-2000 hello"]
+}
+
+test "cues are put in order of their starts, and ties stay as written" {
+  file = "WEBVTT\n\n00:02.000 --> 00:09.000\nb\n\n00:02.000 --> 00:01.000\nc\n\n00:01.000 --> 00:02.000\na"
+  expect outline(file) == ["1000-2000 a", "2000-9000 b", "2000-1000 c"]
+}
+
+test "a file that isn't WebVTT is refused" {
+  expect parse(each("", "WEBVTTX", "1\n00:00:01,000 --> 00:00:02,000\nhi")) fails ReadError {
+    line: 1,
+    fault: :no_header,
+  }
+}
+
+test "words are never skipped in silence" {
+  cue = "WEBVTT\n\n00:01.000 --> 00:02.000\nhi\n"
+  expect parse("{cue}\nlost words\n") fails ReadError { line: 6, fault: :stray_text }
+  expect parse(
+    "{cue}{each("00:02.000 --> soon", "-00:02.000 --> 00:03.000")}\nhi"
+  ) fails ReadError { line: 5, fault: :bad_timing }
+
+  var latin_1 = copy cue.bytes
+  latin_1.push(0xe9)
+  expect parse(latin_1) fails ReadError { line: 5, fault: :not_utf8 }
+}
