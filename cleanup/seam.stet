@@ -1,0 +1,102 @@
+// Finds how far the end of one list of words matches the start of another.
+//
+// This is the Knuth-Morris-Pratt search. Trying each length in turn would take quadratic time on
+// long cues that say one word over and over, as a stuck speech recognizer does.
+
+// The last `size` items of `earlier` are the first of `later`.
+pub spec fn overlaps(earlier: [Text], later: [Text], size: Int) -> Bool {
+  0 <= size <= min(earlier.size, later.size) and earlier[earlier.size - size..] == later[..size]
+}
+
+spec fn is_longest(earlier: [Text], later: [Text], size: Int) -> Bool {
+  overlaps(earlier, later, size)
+    and every other: Int { other <= size or not overlaps(earlier, later, other) }
+}
+
+pub fn longest(earlier: [Text], later: [Text]) -> Size {
+  claim is_longest(earlier, later, result)
+
+  if later.is_empty() { return 0 }
+
+  fallbacks = fallback_table(later)
+  var matched: Size = 0
+  for at in 0..earlier.size {
+    invariant is_longest(earlier[..at], later, matched)
+
+    matched = advance(earlier[..at + 1], later, fallbacks, matched)
+  }
+
+  matched
+}
+
+// When a match of n items can't go on, entry n - 1 is the next longest match that's inside it.
+spec fn are_fallbacks(fallbacks: [Size], later: [Text]) -> Bool {
+  fallbacks.size <= later.size
+    and every at, size in fallbacks { is_longest(later[1..at + 1], later, size) }
+}
+
+fn fallback_table(later: [Text]) -> List<Size> {
+  require not later.is_empty()
+  claim result.size == later.size and are_fallbacks(result, later)
+
+  var fallbacks: List<Size> = [0]
+  for at in 1..later.size {
+    invariant fallbacks.size == at and are_fallbacks(fallbacks, later)
+
+    fallbacks.push(advance(later[1..at + 1], later, fallbacks, fallbacks[at - 1]))
+  }
+
+  fallbacks
+}
+
+// Given the longest match before the last item of `seen`, returns the longest that includes it.
+fn advance(seen: [Text], later: [Text], fallbacks: [Size], matched: Size) -> Size {
+  require not seen.is_empty(), matched <= fallbacks.size
+  spec before = seen[..seen.size - 1]
+  proved require are_fallbacks(fallbacks, later), is_longest(seen[..seen.size - 1], later, matched)
+  claim is_longest(seen, later, result)
+
+  prove every n: Int {
+    n < 1
+      or overlaps(seen, later, n)
+        == (overlaps(before, later, n - 1)
+          and n <= later.size
+          and later[n - 1] == seen[seen.size - 1])
+  } by {
+    extends(seen, later, n)
+  }
+
+  var size = matched
+  while size == later.size or later[size] != seen[seen.size - 1] {
+    invariant size <= matched and overlaps(before, later, size)
+    invariant every n: Int { n <= size + 1 or not overlaps(seen, later, n) }
+    decreases size
+
+    if size == 0 { return 0 }
+    prove every n: Int {
+      n >= size or overlaps(before, later, n) == overlaps(later[1..size], later, n)
+    } by {
+      nests(before, later, size, n)
+    }
+
+    size = fallbacks[size - 1]
+  }
+
+  size + 1
+}
+
+// A match is a shorter match and one more equal item.
+proof fn extends(seen: [Text], later: [Text], n: Int) {
+  require seen.size > 0
+  claim n < 1
+    or overlaps(seen, later, n)
+      == (overlaps(seen[..seen.size - 1], later, n - 1)
+        and n <= later.size
+        and later[n - 1] == seen[seen.size - 1])
+}
+
+// The shorter matches inside a match depend only on `later`.
+proof fn nests(earlier: [Text], later: [Text], size: Int, n: Int) {
+  require size > 0, overlaps(earlier, later, size)
+  claim n >= size or overlaps(earlier, later, n) == overlaps(later[1..size], later, n)
+}
