@@ -18,3 +18,14 @@ pub data Cue { start: Millis, end: Millis, words: List<Word> }
 pub fn split_words(speaker: Speaker, text: Str) -> List<Word> {
   unicode.words(text).map(word => Word { speaker, text: word })
 }
+
+pub fn Word.ends_sentence(self) -> Bool {
+  var unquoted = unicode.split_suffix_where(@text, is_quote).0
+  unquoted.next_back() is some(last) and is_stop(last)
+}
+
+pub fn is_stop(c: Char) -> Bool { c is '.' | '?' | '!' | '…' | '。' | '？' | '！' | '؟' | '।' }
+
+pub fn is_quote(c: Char) -> Bool { c is '"' | '“' | '”' | '„' | '«' | '»' | '「' | '」' }
+
+pub fn join_words(words: [Word]) -> Text { words.map(word => word.text).join(" ") }
