@@ -1,0 +1,87 @@
+// Estimates when each word was said, from the cue that first showed it.
+
+import /speech { Cue, Millis, Word }
+import ./overlap { TrimmedCue }
+
+pub data TimedWord { word: Word, start: Millis, end: Millis }
+
+// A cue that lasts longer than this for each word has been left up through a silence.
+const slowest_word: Millis = 1000
+
+pub fn time_words(cues: [TrimmedCue]) -> List<TimedWord> {
+  claim untimed(result) == cues.flat_map(cue => cue.words)
+
+  bursts = gather_bursts(cues)
+  var words = List<TimedWord>()
+  for at, burst in bursts {
+    invariant untimed(words) == bursts[..at].flat_map(each => each.words)
+
+    words.append(spread(burst))
+  }
+
+  words
+}
+
+pub spec fn untimed(words: [TimedWord]) -> [Word] { words.map(timed => timed.word) }
+
+// A burst is the new words that appeared at one moment. It lasts until they're no longer shown, or
+// until their speaker goes on.
+fn gather_bursts(cues: [TrimmedCue]) -> List<Cue> {
+  claim result.flat_map(burst => burst.words) == cues.flat_map(cue => cue.words)
+
+  var bursts = List<Cue>()
+  for at, cue in cues {
+    invariant bursts.flat_map(burst => burst.words) == cues[..at].flat_map(each => each.words)
+
+    add_cue(edit bursts, cue)
+  }
+
+  bursts
+}
+
+fn add_cue(edit bursts: List<Cue>, cue: TrimmedCue) {
+  claim bursts.flat_map(burst => burst.words)
+    == (old bursts).flat_map(burst => burst.words) + cue.words
+
+  if bursts.pop() is some(popped) {
+    var last = popped
+    is_absorbed = follow(edit last, cue)
+    bursts.push(last)
+    if is_absorbed { return }
+  }
+
+  if not cue.words.is_empty() {
+    bursts.push(Cue { start: cue.start, end: cue.end, words: cue.words })
+  }
+}
+
+// Adjusts a burst for the cue that follows it. Returns true if it took that cue's words.
+fn follow(edit burst: Cue, cue: TrimmedCue) -> Bool {
+  claim burst.words == if result { old burst.words + cue.words } else { old burst.words }
+
+  speaker = burst.words[burst.words.size - 1].speaker
+  goes_on = cue.words.first()?.speaker == speaker
+  only_repeats = cue.words.is_empty() and cue.dropped.has(speaker)
+
+  if only_repeats or (goes_on and cue.start == burst.start) {
+    burst.words.extend(cue.words)
+    burst.end = max(burst.end, cue.end)
+    return true
+  }
+
+  if goes_on { burst.end = min(burst.end, cue.start) }
+  false
+}
+
+// Shares a burst's time evenly among its words. Any silence at its end goes to the last.
+fn spread(burst: Cue) -> List<TimedWord> {
+  claim untimed(result) == burst.words
+
+  count = burst.words.size
+  spoken = (burst.end - burst.start).clamp(0, count * slowest_word)
+  List.filled_by(count, i => TimedWord {
+    word: burst.words[i],
+    start: burst.start + spoken * i / count,
+    end: if i + 1 == count { burst.end } else { burst.start + spoken * (i + 1) / count },
+  })
+}

@@ -1,0 +1,29 @@
+import ./samples { cue }
+
+fn times(cues: [Cue]) -> Text {
+  words = time_words(overlap.remove(cues, 500))
+  words.map(timed => "{timed.word.text}:{timed.start}-{timed.end}").join(" ")
+}
+
+test "a cue's time goes to its new words" {
+  expect times([cue(0, 900, "a b c"), cue(900, 1300, "b c d")])
+    == "a:0-300 b:300-600 c:600-900 d:900-1300"
+}
+
+test "a cue that only repeats gives its speaker's words more time" {
+  expect times([cue(0, 400, "a b"), cue(400, 800, "a b")]) == "a:0-400 b:400-800"
+  expect times([cue(0, 400, "a b"), cue(400, 800, "")]) == "a:0-200 b:200-400"
+}
+
+test "words end when their speaker goes on, but not when another joins in" {
+  expect times([cue(0, 800, "a b"), cue(400, 1200, "a b c")]) == "a:0-200 b:200-400 c:400-1200"
+  expect times([cue(0, 800, "a b"), cue(400, 1200, "<v Bob>c")]) == "a:0-400 b:400-800 c:400-1200"
+}
+
+test "cues that grow from one start share the whole time" {
+  expect times([cue(0, 300, "a"), cue(0, 900, "a b c")]) == "a:0-300 b:300-600 c:600-900"
+}
+
+test "words aren't stretched over a silence" {
+  expect times([cue(0, 60_000, "a b")]) == "a:0-1000 b:1000-60000"
+}
