@@ -29,3 +29,6 @@ pub fn is_stop(c: Char) -> Bool { c is '.' | '?' | '!' | '…' | '。' | '？' |
 pub fn is_quote(c: Char) -> Bool { c is '"' | '“' | '”' | '„' | '«' | '»' | '「' | '」' }
 
 pub fn join_words(words: [Word]) -> Text { words.map(word => word.text).join(" ") }
+
+// The number of characters that a person sees in a word.
+pub fn Word.width(self) -> Int { unicode.grapheme_count(@text) }

@@ -1,0 +1,143 @@
+// Sets timed words into captions, each of one speaker and within the line limits.
+
+import /speech { Millis, Speaker, Word }
+import ./timing { TimedWord, untimed }
+
+pub data Limits { line_length: Int, lines: Int } where line_length >= 1 and lines >= 1
+
+// A cue that's to be written.
+pub data Caption { speaker: Speaker, start: Millis, end: Millis, lines: List<List<Word>> }
+
+// A word that begins more than this after the one before it gets a new caption, so that it isn't
+// shown long before it's said.
+const longest_pause: Millis = 2000
+
+pub fn lay_out(words: [TimedWord], limits: Limits) -> List<Caption> {
+  claim shown_words(result) == untimed(words)
+  claim every caption in result { has_one_voice(caption) and fits(caption.lines, limits) }
+
+  var captions = List<Caption>(), at: Size = 0
+  while at < words.size {
+    invariant at <= words.size and shown_words(captions) == untimed(words[..at])
+    invariant every caption in captions { has_one_voice(caption) and fits(caption.lines, limits) }
+    decreases words.size - at
+
+    size = stretch_size(words[at..])
+    captions.append(lay_out_stretch(words[at..at + size], words[at].word.speaker, limits))
+    at += size
+  }
+
+  captions
+}
+
+pub spec fn shown_words(captions: [Caption]) -> [Word] {
+  captions.flat_map(caption => caption.lines.flat_map(line => line))
+}
+
+pub spec fn has_one_voice(caption: Caption) -> Bool {
+  every word in caption.lines.flat_map(line => line) { word.speaker == caption.speaker }
+}
+
+// A word is never cut, so one that's longer than a line has a line to itself.
+pub spec fn fits(lines: [List<Word>], limits: Limits) -> Bool {
+  1 <= lines.size <= limits.lines and every line in lines { fits_line(line, limits.line_length) }
+}
+
+spec fn fits_line(line: [Word], line_length: Int) -> Bool {
+  line.size == 1 or (line.size > 1 and line_width(line) <= line_length)
+}
+
+spec fn line_width(line: [Word]) -> Int { line.sum(word => word.width()) + line.size - 1 }
+
+// Counts the words before the next pause or change of speaker.
+fn stretch_size(words: [TimedWord]) -> Size {
+  require not words.is_empty()
+  claim 1 <= result <= words.size
+  claim every timed in words[..result] { timed.word.speaker == words[0].word.speaker }
+
+  for at in 1..words.size {
+    invariant every timed in words[..at] { timed.word.speaker == words[0].word.speaker }
+
+    follows_pause = words[at].start - words[at - 1].start > longest_pause
+    if follows_pause or words[at].word.speaker != words[0].word.speaker { return at }
+  }
+
+  words.size
+}
+
+fn lay_out_stretch(stretch: [TimedWord], speaker: Speaker, limits: Limits) -> List<Caption> {
+  proved require every timed in stretch { timed.word.speaker == speaker }
+  claim shown_words(result) == untimed(stretch)
+  claim every caption in result { has_one_voice(caption) and fits(caption.lines, limits) }
+
+  words = stretch.map(timed => timed.word)
+  var captions = List<Caption>(), at: Size = 0
+  while at < words.size {
+    invariant at <= words.size and shown_words(captions) == words[..at]
+    invariant every caption in captions { has_one_voice(caption) and fits(caption.lines, limits) }
+    decreases words.size - at
+
+    (lines, size) = fill(words[at..at + best_size(words[at..], limits)], limits)
+    captions.push(Caption {
+      speaker,
+      start: stretch[at].start,
+      end: stretch[at + size - 1].end,
+      lines,
+    })
+
+    at += size
+  }
+
+  captions
+}
+
+// Chooses how many words the next caption gets. It leaves enough that the last caption won't flash
+// by with a word or two, and stops at the end of a sentence if there's one in its second half.
+fn best_size(words: [Word], limits: Limits) -> Size {
+  require not words.is_empty()
+  claim 1 <= result <= words.size
+
+  (_, room) = fill(words, limits)
+  if room == words.size { return room }
+
+  most = min(room, words.size - room / 2)
+  half = most / 2
+  stop = words[half..most].find_last_where(word => word.ends_sentence()) else return most
+  half + stop + 1
+}
+
+// Fills one caption's lines, and says how many of the words that took.
+fn fill(words: [Word], limits: Limits) -> (List<List<Word>>, Size) {
+  require not words.is_empty()
+  claim 1 <= result.1 <= words.size
+  claim result.0.flat_map(line => line) == words[..result.1] and fits(result.0, limits)
+
+  var lines = List<List<Word>>(), at: Size = 0
+  while at < words.size and lines.size < limits.lines {
+    invariant at <= words.size and lines.flat_map(line => line) == words[..at]
+    invariant lines.size <= limits.lines and (at == 0) == lines.is_empty()
+    invariant every line in lines { fits_line(line, limits.line_length) }
+    decreases words.size - at
+
+    size = line_size(words[at..], limits.line_length)
+    lines.push(words[at..at + size])
+    at += size
+  }
+
+  (lines, at)
+}
+
+fn line_size(words: [Word], line_length: Int) -> Size {
+  require not words.is_empty()
+  claim 1 <= result <= words.size and fits_line(words[..result], line_length)
+
+  var width = words[0].width()
+  for at in 1..words.size {
+    invariant width == line_width(words[..at]) and fits_line(words[..at], line_length)
+
+    width += 1 + words[at].width()
+    if width > line_length { return at }
+  }
+
+  words.size
+}
