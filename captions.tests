@@ -1,0 +1,60 @@
+const meeting = """
+  WEBVTT
+
+  00:01.000 --> 00:02.000
+  <v Ann Lee>Shall we ask
+
+  00:02.000 --> 00:04.000
+  <v Ann Lee>we ask R&amp;D to ship on Friday?
+
+  00:04.000 --> 00:05.000
+  <v Ann Lee>on Friday?</v>
+  <v Bob>On Friday? No, no, that's too soon.</v>
+  """
+
+test "rolling captions become steady ones" {
+  cleaned = clean(meeting, Options { max_line_length: 20 })
+  expect cleaned.dropped_words == 4 and cleaned.backward_cues == 0
+  expect cleaned.vtt == """
+    WEBVTT
+
+    1
+    00:00:01.000 --> 00:00:04.000
+    <v Ann Lee>Shall we ask R&amp;D to
+    ship on Friday?</v>
+
+    2
+    00:00:04.000 --> 00:00:05.000
+    <v Bob>On Friday? No, no,
+    that's too soon.</v>
+
+    """
+}
+
+test "a turn is whole, however many cues it takes" {
+  expect clean(meeting, Options { max_line_length: each(1, 10, 42) }).turns == [
+    Turn {
+      speaker: "Ann Lee",
+      start_ms: 1000,
+      end_ms: 4000,
+      text: "Shall we ask R&D to ship on Friday?",
+    },
+    Turn {
+      speaker: "Bob",
+      start_ms: 4000,
+      end_ms: 5000,
+      text: "On Friday? No, no, that's too soon.",
+    },
+  ]
+}
+
+test "a silent meeting gives a file with no cues" {
+  cleaned = clean("WEBVTT\n\n00:01.000 --> 00:02.000\n<v Ann> </v>", default_options())
+  expect cleaned.vtt == "WEBVTT\n" and cleaned.turns.is_empty()
+}
+
+test "a cue that ends before it starts keeps its words, and is counted" {
+  cleaned = clean("WEBVTT\n\n00:05.000 --> 00:02.000\nhello", Options {})
+  expect cleaned.vtt == "WEBVTT\n\n1\n00:00:05.000 --> 00:00:06.000\nhello\n"
+  expect cleaned.backward_cues == 1
+}
