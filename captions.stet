@@ -2,6 +2,7 @@
 
 import ./cleanup/layout { Caption, Limits }
 import ./cleanup/overlap { TrimmedCue }
+import ./cleanup/pace { Passage }
 import ./cleanup/schedule
 import ./cleanup/timing
 import ./speech { Millis }
@@ -11,8 +12,9 @@ import ./webvtt/writer
 pub data Options {
   max_line_length: Int = 42,  // This counts the characters that a person sees.
   max_lines: Int = 2,
-  max_gap_ms: Millis = 500,  // Cues that are further apart than this don't adjoin.
-} where max_line_length >= 1 and max_lines >= 1 and max_gap_ms >= 0
+  max_chars_per_second: Int = 20,  // A cue that's faster than this is listed.
+  max_gap_ms: Millis = 500,        // Cues that are further apart than this don't adjoin.
+} where max_line_length >= 1 and max_lines >= 1 and max_chars_per_second >= 1 and max_gap_ms >= 0
 
 // All that one person said before another spoke. The speaker is empty if the file named nobody.
 pub data Turn { speaker: Text, start_ms: Millis, end_ms: Millis, text: Text }
@@ -20,6 +22,7 @@ pub data Turn { speaker: Text, start_ms: Millis, end_ms: Millis, text: Text }
 pub data Cleaned {
   vtt: Text,
   turns: List<Turn>,
+  fast_passages: List<Passage>,
   dropped_words: Int,
   backward_cues: Int,  // These ended before they started, so their words' times are a guess.
 }
@@ -35,6 +38,7 @@ export fn clean(file: [u8], options: Options) -> Cleaned fails ReadError {
   Cleaned {
     vtt: writer.write(captions),
     turns: captions.chunks_by(caption => caption.speaker).map(turn_of),
+    fast_passages: pace.fast_passages(captions, options.max_chars_per_second),
     dropped_words: cues.sum(cue => cue.words.size) - trimmed.sum(cue => cue.words.size),
     backward_cues: cues.count(cue => cue.end < cue.start),
   }
@@ -58,6 +62,6 @@ fn turn_of(captions: [Caption]) -> Turn {
     speaker: captions[0].speaker,
     start_ms: captions[0].start,
     end_ms: captions[captions.size - 1].end,
-    text: speech.join_words(captions.flat_map(caption => caption.lines.flat_map(line => line))),
+    text: layout.plain_text(captions),
   }
 }

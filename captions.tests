@@ -58,3 +58,8 @@ test "a cue that ends before it starts keeps its words, and is counted" {
   expect cleaned.vtt == "WEBVTT\n\n1\n00:00:05.000 --> 00:00:06.000\nhello\n"
   expect cleaned.backward_cues == 1
 }
+
+test "speed is judged on the written cues, without the overlap" {
+  passages = clean(meeting, Options { max_chars_per_second: 12 }).fast_passages
+  expect passages.map(passage => "{passage.first_cue} {passage.speaker}") == ["2 Bob"]
+}

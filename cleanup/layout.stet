@@ -30,6 +30,10 @@ pub fn lay_out(words: [TimedWord], limits: Limits) -> List<Caption> {
   captions
 }
 
+pub fn plain_text(captions: [Caption]) -> Text {
+  speech.join_words(captions.flat_map(caption => caption.lines.flat_map(line => line)))
+}
+
 pub spec fn shown_words(captions: [Caption]) -> [Word] {
   captions.flat_map(caption => caption.lines.flat_map(line => line))
 }
@@ -47,7 +51,7 @@ spec fn fits_line(line: [Word], line_length: Int) -> Bool {
   line.size == 1 or (line.size > 1 and line_width(line) <= line_length)
 }
 
-spec fn line_width(line: [Word]) -> Int { line.sum(word => word.width()) + line.size - 1 }
+pub spec fn line_width(line: [Word]) -> Int { line.sum(word => word.width()) + line.size - 1 }
 
 // Counts the words before the next pause or change of speaker.
 fn stretch_size(words: [TimedWord]) -> Size {

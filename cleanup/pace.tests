@@ -1,0 +1,41 @@
+// A caption of ten characters.
+fn ten(name: Str, start: Int, end: Int) -> Caption {
+  speaker: Frozen<Text> = Frozen.of(name)
+  Caption {
+    speaker,
+    start,
+    end,
+    lines: ["ab cd", "ef gh"].map(line => speech.split_words(speaker, line)),
+  }
+}
+
+test "a cue at exactly the limit can be read" {
+  expect fast_passages([ten("Ann", 0, 500)], 20).is_empty()
+  expect fast_passages([ten("Ann", 0, 499)], 20).size == 1
+  expect fast_passages([ten("Ann", 0, 499)], Int.max_value()).is_empty()
+}
+
+test "fast cues in a row make one passage" {
+  captions = [
+    ten("Ann", 0, 1000),
+    ten("Ann", 1000, 1100),
+    ten("Ann", 1100, 1500),
+    ten("Ann", 1500, 3000),
+  ]
+  expect fast_passages(captions, 20) == [
+    Passage {
+      speaker: "Ann",
+      first_cue: 2,
+      last_cue: 3,
+      start_ms: 1000,
+      end_ms: 1500,
+      chars_per_second: 40.0,
+      text: "ab cd ef gh ab cd ef gh",
+    },
+  ]
+}
+
+test "a gap or another speaker begins a new passage" {
+  captions = [ten("Ann", 0, 100), ten("Bob", 100, 200), ten("Bob", 900, 1000)]
+  expect fast_passages(captions, 20).map(passage => passage.first_cue) == [1, 2, 3]
+}
