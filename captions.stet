@@ -6,7 +6,7 @@ import ./cleanup/pace { Passage }
 import ./cleanup/schedule
 import ./cleanup/timing
 import ./speech { Millis }
-import ./webvtt/reader { ReadError }
+import ./webvtt/reader { Fault, ReadError }
 import ./webvtt/writer
 
 pub data Options {
@@ -14,7 +14,7 @@ pub data Options {
   max_lines: Int = 2,
   max_chars_per_second: Int = 20,  // A cue that's faster than this is listed.
   max_gap_ms: Millis = 500,        // Cues that are further apart than this don't adjoin.
-} where max_line_length >= 1 and max_lines >= 1 and max_chars_per_second >= 1 and max_gap_ms >= 0
+}
 
 // All that one person said before another spoke. The speaker is empty if the file named nobody.
 pub data Turn { speaker: Text, start_ms: Millis, end_ms: Millis, text: Text }
@@ -29,7 +29,21 @@ pub data Cleaned {
 
 export fn default_options() -> Options { Options {} }
 
+// Says what's wrong with the options, if anything.
+export fn Options.problem(self) -> Text? {
+  if @max_line_length < 1 { return "the line length must be at least 1" }
+  if @max_lines < 1 { return "the number of lines must be at least 1" }
+  if @max_chars_per_second < 1 { return "the reading speed must be at least 1" }
+  if @max_gap_ms < 0 { return "the gap can't be negative" }
+  none
+}
+
+export fn fault_message(fault: Fault) -> Text { fault.message }
+
+// Cleans up a whole WebVTT file.
 export fn clean(file: [u8], options: Options) -> Cleaned fails ReadError {
+  require options.problem() is none
+
   cues = reader.parse(file)
   trimmed = overlap.remove(cues, options.max_gap_ms)
   limits = Limits { line_length: options.max_line_length, lines: options.max_lines }

@@ -1,0 +1,3 @@
+module captions
+
+go 1.24
