@@ -1,0 +1,69 @@
+package captions
+
+import (
+	"fmt"
+	"strings"
+	"testing"
+)
+
+func stamp(ms int) string {
+	return fmt.Sprintf("%02d:%02d:%02d.%03d", ms/3_600_000, ms/60_000%60, ms/1000%60, ms%1000)
+}
+
+// Each of the day's 72,000 words has a cue of its own, which repeats up to 14 more.
+func TestEightHourMeeting(t *testing.T) {
+	const turnCount, turnWords, wordMs = 1200, 60, 400
+
+	var file strings.Builder
+	file.WriteString("WEBVTT\n")
+	var want []Turn
+	for turn := range turnCount {
+		speaker, start := fmt.Sprint("Speaker ", turn%5), turn*turnWords*wordMs
+		var words []string
+		for i := range turnWords {
+			words = append(words, fmt.Sprint("word", i))
+			fmt.Fprintf(&file, "\n%s --> %s\n<v %s>%s\n", stamp(start+i*wordMs), stamp(start+(i+1)*wordMs),
+				speaker, strings.Join(words[max(0, i-14):], " "))
+		}
+		want = append(want, Turn{speaker, int64(start), int64(start + turnWords*wordMs), strings.Join(words, " ")})
+	}
+
+	got := mustClean(t, file.String(), DefaultOptions())
+	if len(got.Turns) != len(want) || len(got.FastPassages) != 0 {
+		t.Fatalf("got %d turns and %d fast passages", len(got.Turns), len(got.FastPassages))
+	}
+	for i := range want {
+		if got.Turns[i] != want[i] {
+			t.Fatalf("got %+v\nwant %+v", got.Turns[i], want[i])
+		}
+	}
+}
+
+// Each of these would take minutes if some step were quadratic.
+func TestHugeCues(t *testing.T) {
+	const n = 200_000
+
+	var crowd strings.Builder
+	for i := range n {
+		fmt.Fprintf(&crowd, "<v %d>hi", i)
+	}
+	stuck := strings.Repeat("no ", n)
+
+	for name, test := range map[string]struct {
+		first, second string
+		dropped       int
+	}{
+		"stuck":      {stuck + stuck, stuck + "yes " + stuck, n},
+		"crowd":      {crowd.String(), crowd.String(), n},
+		"brackets":   {strings.Repeat("<1", n) + ">", "end", 0},
+		"ampersands": {strings.Repeat("&a", n), "end", 0},
+		"lines":      {strings.Repeat("a\n", n), "a", 1},
+	} {
+		t.Run(name, func(t *testing.T) {
+			file := "WEBVTT\n\n00:00.000 --> 00:01.000\n" + test.first + "\n\n00:01.000 --> 00:02.000\n" + test.second
+			if got := mustClean(t, file, DefaultOptions()); got.DroppedWords != test.dropped {
+				t.Errorf("dropped %d words, want %d", got.DroppedWords, test.dropped)
+			}
+		})
+	}
+}

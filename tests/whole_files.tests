@@ -1,0 +1,117 @@
+// Checks the written file against a plain model of the rules, on generated meetings.
+
+import /captions { Options }
+import /webvtt/reader
+import /webvtt/timestamp
+
+// There are few voices, words and times, so that repeats, ties and gaps at the limit are common.
+type Voice = ann | bob
+type Token = a | bb
+type Tick = Int where 0 <= it <= 4
+type Said = (Text, Text)
+data Draft { delay: Tick, length: Tick, words: List<(Voice, Token)> }
+data Source { start: Int, end: Int, words: List<Said> }
+
+fn sources_of(drafts: [Draft]) -> List<Source> {
+  var sources = List<Source>(), start = 1000
+  for draft in drafts {
+    start += draft.delay * 250
+    words = draft.words.map(((voice, token)) => ("{voice.name}", "{token.name}"))
+    sources.push(Source { start, end: start + (draft.length - 1) * 500, words })
+  }
+
+  sources
+}
+
+fn file_of(sources: [Source]) -> Text {
+  var file = "WEBVTT\n"
+  for source in sources {
+    file.add("\n{timestamp.format(source.start)} --> {timestamp.format(source.end)}\n")
+    for (name, word) in source.words { file.add("<v {name}>{word}</v>\n") }
+  }
+
+  file
+}
+
+fn words_in(vtt: Str) -> List<Said> {
+  reader.parse(vtt).flat_map(cue => cue.words.map(word => ("{word.speaker}", word.text)))
+}
+
+fn model_overlap(sources: [Source], at: Size, name: Str) -> Int {
+  earlier =
+    sources[..at].find_last_where(source => source.words.any(said => said.0 == name)) else return 0
+  allowed_gap = if earlier == at - 1 { 500 } else { 0 }
+  if sources[at].start > sources[earlier].end + allowed_gap { return 0 }
+
+  before = sources[earlier].words.filter(said => said.0 == name)
+  now = sources[at].words.filter(said => said.0 == name)
+  var size = min(before.size, now.size)
+  while before.last_items(size) != now.first_items(size) { size -= 1 }
+  size
+}
+
+fn model_words(sources: [Source]) -> List<Said> {
+  var kept = List<Said>()
+  for at, source in sources {
+    for i, said in source.words {
+      rank = source.words[..i].count(other => other.0 == said.0)
+      if rank >= model_overlap(sources, at, said.0) { kept.push(said) }
+    }
+  }
+
+  kept
+}
+
+test "the written file and the turns both have just the model's words" (
+  drafts: List<Draft>,
+  width: Tick,
+) {
+  sources = sources_of(drafts)
+  cleaned = captions.clean(file_of(sources), Options { max_line_length: 1 + width * 2 })
+  expected = model_words(sources)
+  expect words_in(cleaned.vtt) == expected
+  expect cleaned.dropped_words == sources.sum(source => source.words.size) - expected.size
+
+  turns =
+    expected.chunks_by(said => said.0).map(run => (run[0].0, run.map(said => said.1).join(" ")))
+  expect cleaned.turns.map(turn => (turn.speaker, turn.text)) == turns
+}
+
+test "written cues are in order, have a length and keep to the limits" (
+  drafts: List<Draft>,
+  width: Tick,
+  height: Tick,
+) {
+  options = Options { max_line_length: 2 + width, max_lines: 1 + height }
+  vtt = captions.clean(file_of(sources_of(drafts)), options).vtt
+
+  var last_start = 0
+  for block in vtt.split_text("\n\n")[1..] {
+    lines = block
+      .replace("<v ann>", "")
+      .replace("<v bob>", "")
+      .replace("</v>", "")
+      .lines()
+      .map(line => "{line}")
+    times = lines[1].split_text(" --> ").filter_map(timestamp.parse)
+    expect last_start <= times[0] < times[1]
+    expect 1 <= lines.size - 2 <= options.max_lines
+    expect lines[2..].all(line => 1 <= line.size <= options.max_line_length)
+    last_start = times[0]
+  }
+}
+
+test "a conversation comes back exactly from a window that rolls over it" (
+  voices: List<Voice>,
+  window: Tick,
+  linger: Tick,
+) {
+  script: List<Said> = List.filled_by(voices.size, i => ("{voices[i].name}", "word{i}"))
+  sources = List.filled_by(script.size, i => Source {
+    start: i * 300,
+    end: (i + 1 + linger) * 300,
+    words: script[..i + 1].last_items(1 + window * 2),
+  })
+
+  expect words_in(captions.clean(file_of(sources), Options {}).vtt) == script
+}
