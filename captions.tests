@@ -63,3 +63,11 @@ test "speed is judged on the written cues, without the overlap" {
   passages = clean(meeting, Options { max_chars_per_second: 12 }).fast_passages
   expect passages.map(passage => "{passage.first_cue} {passage.speaker}") == ["2 Bob"]
 }
+
+test "Japanese loses its overlap and is wrapped, with no spaces added" {
+  file =
+    "WEBVTT\n\n00:00.000 --> 00:01.000\n今日の会議\n\n00:01.000 --> 00:02.000\n会議を始めます。"
+  cleaned = clean(file, Options { max_line_length: 6 })
+  expect cleaned.vtt == "WEBVTT\n\n1\n00:00:00.000 --> 00:00:02.000\n今日の会議を\n始めます。\n"
+  expect cleaned.turns[0].text == "今日の会議を始めます。"
+}

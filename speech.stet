@@ -9,14 +9,49 @@ pub type Millis = Int
 // The name in a voice tag, which all of its words share. It's empty if nobody was named.
 pub type Speaker = Frozen<Text>
 
-pub data Word { speaker: Speaker, text: Text }
+// A word that's attached follows the one before it with no space.
+pub data Word { speaker: Speaker, text: Text, is_attached: Bool = false }
 
 // A cue as a file gives it. In a damaged file, it may end before it starts.
 pub data Cue { start: Millis, end: Millis, words: List<Word> }
 
-// Divides text into words at its whitespace.
+// Divides text into words at its whitespace, and between Chinese or Japanese characters.
 pub fn split_words(speaker: Speaker, text: Str) -> List<Word> {
-  unicode.words(text).map(word => Word { speaker, text: word })
+  var words = List<Word>()
+  for run in unicode.words(text) {
+    for at, part in split_unspaced(run) {
+      words.push(Word { speaker, text: part, is_attached: at > 0 })
+    }
+  }
+
+  words
+}
+
+// Chinese and Japanese have no spaces, so each character counts as a word, with its punctuation.
+fn split_unspaced(run: Str) -> List<Str> {
+  if run.is_ascii() { return [run] }
+
+  var parts = List<Str>(), start = 0, at = 0, has_unspaced = false, may_break = false
+  for grapheme in unicode.graphemes(run) {
+    (c, _) = grapheme.bytes.decode_char(0) else panic("a grapheme is never empty")
+    is_unspaced = unicode.script(c) is :han | :hiragana | :katakana
+    if may_break and (has_unspaced or is_unspaced) and not clings_to_last(c) {
+      parts.push(run[start..at])
+      (start, has_unspaced) = (at, false)
+    }
+
+    has_unspaced = has_unspaced or is_unspaced
+    may_break = unicode.category(c) is not (:open_punctuation | :initial_punctuation)
+    at += grapheme.size
+  }
+
+  parts.push(run[start..])
+  parts
+}
+
+fn clings_to_last(c: Char) -> Bool {
+  unicode.category(c) is :close_punctuation | :final_punctuation | :other_punctuation
+    | :modifier_letter
 }
 
 pub fn Word.ends_sentence(self) -> Bool {
@@ -28,7 +63,20 @@ pub fn is_stop(c: Char) -> Bool { c is '.' | '?' | '!' | '…' | '。' | '？' |
 
 pub fn is_quote(c: Char) -> Bool { c is '"' | '“' | '”' | '„' | '«' | '»' | '「' | '」' }
 
-pub fn join_words(words: [Word]) -> Text { words.map(word => word.text).join(" ") }
+pub fn join_words(words: [Word]) -> Text {
+  var text = ""
+  for at, word in words {
+    if at > 0 and not word.is_attached { text.push(' ') }
+    text.add(word.text)
+  }
+
+  text
+}
 
 // The number of characters that a person sees in a word.
 pub fn Word.width(self) -> Int { unicode.grapheme_count(@text) }
+
+// What a word adds to the length of a line that already has one.
+pub fn Word.added_width(self) -> Int {
+  @width() + if @is_attached { 0 } else { 1 }
+}

@@ -51,7 +51,9 @@ spec fn fits_line(line: [Word], line_length: Int) -> Bool {
   line.size == 1 or (line.size > 1 and line_width(line) <= line_length)
 }
 
-pub spec fn line_width(line: [Word]) -> Int { line.sum(word => word.width()) + line.size - 1 }
+pub spec fn line_width(line: [Word]) -> Int {
+  if line.is_empty() { 0 } else { line[0].width() + line[1..].sum(word => word.added_width()) }
+}
 
 // Counts the words before the next pause or change of speaker.
 fn stretch_size(words: [TimedWord]) -> Size {
@@ -139,7 +141,7 @@ fn line_size(words: [Word], line_length: Int) -> Size {
   for at in 1..words.size {
     invariant width == line_width(words[..at]) and fits_line(words[..at], line_length)
 
-    width += 1 + words[at].width()
+    width += words[at].added_width()
     if width > line_length { return at }
   }
 

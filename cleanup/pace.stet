@@ -69,7 +69,7 @@ fn is_too_fast(caption: Caption, max_rate: Int) -> Bool {
 fn character_count(caption: Caption) -> Int {
   claim result == caption.lines.sum(line => layout.line_width(line))
 
-  caption.lines.sum(line => line.sum(word => word.width()) + line.size - 1)
+  caption.lines.sum(line => line[0].width() + line[1..].sum(word => word.added_width()))
 }
 
 fn passage_of(run: [Caption], first_cue: Int) -> Passage {
