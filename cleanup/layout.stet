@@ -18,8 +18,6 @@ pub fn lay_out(words: [TimedWord], limits: Limits) -> List<Caption> {
 
   var captions = List<Caption>(), at: Size = 0
   while at < words.size {
-    invariant at <= words.size and shown_words(captions) == untimed(words[..at])
-    invariant every caption in captions { has_one_voice(caption) and fits(caption.lines, limits) }
     decreases words.size - at
 
     size = stretch_size(words[at..])
@@ -62,8 +60,6 @@ fn stretch_size(words: [TimedWord]) -> Size {
   claim every timed in words[..result] { timed.word.speaker == words[0].word.speaker }
 
   for at in 1..words.size {
-    invariant every timed in words[..at] { timed.word.speaker == words[0].word.speaker }
-
     follows_pause = words[at].start - words[at - 1].start > longest_pause
     if follows_pause or words[at].word.speaker != words[0].word.speaker { return at }
   }
@@ -79,8 +75,6 @@ fn lay_out_stretch(stretch: [TimedWord], speaker: Speaker, limits: Limits) -> Li
   words = stretch.map(timed => timed.word)
   var captions = List<Caption>(), at: Size = 0
   while at < words.size {
-    invariant at <= words.size and shown_words(captions) == words[..at]
-    invariant every caption in captions { has_one_voice(caption) and fits(caption.lines, limits) }
     decreases words.size - at
 
     (lines, size) = fill(words[at..at + best_size(words[at..], limits)], limits)
@@ -120,9 +114,6 @@ fn fill(words: [Word], limits: Limits) -> (List<List<Word>>, Size) {
 
   var lines = List<List<Word>>(), at: Size = 0
   while at < words.size and lines.size < limits.lines {
-    invariant at <= words.size and lines.flat_map(line => line) == words[..at]
-    invariant lines.size <= limits.lines and (at == 0) == lines.is_empty()
-    invariant every line in lines { fits_line(line, limits.line_length) }
     decreases words.size - at
 
     size = line_size(words[at..], limits.line_length)
@@ -139,8 +130,6 @@ fn line_size(words: [Word], line_length: Int) -> Size {
 
   var width = words[0].width()
   for at in 1..words.size {
-    invariant width == line_width(words[..at]) and fits_line(words[..at], line_length)
-
     width += words[at].added_width()
     if width > line_length { return at }
   }

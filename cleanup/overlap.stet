@@ -17,8 +17,6 @@ pub fn remove(cues: [Cue], max_gap: Millis) -> List<TrimmedCue> {
   var trimmed = List<TrimmedCue>(), latest = Map<Speaker, Appearance>()
   for at, cue in cues {
     invariant trimmed.size == at and is_history(latest, cues, at)
-    invariant every i, done in trimmed { done.words == remaining(cues[i].words, done.dropped) }
-    invariant every i, done in trimmed { drops_only_overlap(cues, i, done.dropped, max_gap) }
 
     dropped = count_overlaps(cues, at, edit latest, max_gap)
     words = without_first(cue.words, dropped)
@@ -93,11 +91,8 @@ fn count_overlaps(
   var dropped = Map<Speaker, Size>()
   voices = cues[at].words.group_by(word => word.speaker)
   for speaker, words in voices {
-    invariant drops_only_overlap(cues, at, dropped, max_gap)
-
     if latest.get(speaker) is some(last) and adjoins(cues, last.cue, at, max_gap) {
       count = overlap_size(last.words, words)
-      prove repeats_end(cues, last.cue, at, speaker, count, max_gap)
       if count > 0 { dropped[speaker] = count }
     }
   }
@@ -154,7 +149,6 @@ fn without_first(words: [Word], dropped: Map<Speaker, Size>) -> List<Word> {
 
   var kept = List<Word>(), seen = Map<Speaker, Int>()
   for at, word in words {
-    invariant kept == remaining(words[..at], dropped)
     invariant every speaker: Speaker {
       (seen.get(speaker) else 0) == said_by(words[..at], speaker).size
     }

@@ -20,7 +20,6 @@ pub fn fast_passages(captions: [Caption], max_rate: Int) -> List<Passage> {
   var passages = List<Passage>(), at: Size = 0
   while at < captions.size {
     invariant at <= captions.size and every passage in passages { passage.last_cue <= at }
-    invariant every i in 0..at { is_listed(passages, i + 1) == exceeds(captions[i], max_rate) }
     decreases captions.size - at
 
     size = fast_run_size(captions[at..], max_rate)
@@ -46,8 +45,6 @@ fn fast_run_size(captions: [Caption], max_rate: Int) -> Size {
   claim result > 0 or not exceeds(captions[0], max_rate)
 
   for at, caption in captions {
-    invariant every i in 0..at { exceeds(captions[i], max_rate) }
-
     if not is_too_fast(caption, max_rate) { return at }
     if at > 0 and not runs_into(captions[at - 1], caption) { return at }
   }

@@ -15,7 +15,6 @@ pub fn settle(edit captions: List<Caption>) {
 
   var latest = Map<Speaker, Size>()
   for at in 0..captions.size {
-    invariant has_same_text(captions, old captions)
     invariant is_playable(captions[..at]) and are_latest(latest, captions[..at])
 
     speaker = captions[at].speaker

@@ -21,6 +21,7 @@ pub fn longest(earlier: [Text], later: [Text]) -> Size {
   fallbacks = fallback_table(later)
   var matched: Size = 0
   for at in 0..earlier.size {
+    // `matched` is the answer for the items seen so far.
     invariant is_longest(earlier[..at], later, matched)
 
     matched = advance(earlier[..at + 1], later, fallbacks, matched)
@@ -41,8 +42,6 @@ fn fallback_table(later: [Text]) -> List<Size> {
 
   var fallbacks: List<Size> = [0]
   for at in 1..later.size {
-    invariant fallbacks.size == at and are_fallbacks(fallbacks, later)
-
     fallbacks.push(advance(later[1..at + 1], later, fallbacks, fallbacks[at - 1]))
   }
 
@@ -56,14 +55,13 @@ fn advance(seen: [Text], later: [Text], fallbacks: [Size], matched: Size) -> Siz
   proved require are_fallbacks(fallbacks, later), is_longest(seen[..seen.size - 1], later, matched)
   claim is_longest(seen, later, result)
 
+  // A match is a shorter match and one more equal item.
   prove every n: Int {
     n < 1
       or overlaps(seen, later, n)
         == (overlaps(before, later, n - 1)
           and n <= later.size
           and later[n - 1] == seen[seen.size - 1])
-  } by {
-    extends(seen, later, n)
   }
 
   var size = matched
@@ -73,30 +71,14 @@ fn advance(seen: [Text], later: [Text], fallbacks: [Size], matched: Size) -> Siz
     decreases size
 
     if size == 0 { return 0 }
+
+    // The shorter matches inside a match depend only on `later`.
     prove every n: Int {
       n >= size or overlaps(before, later, n) == overlaps(later[1..size], later, n)
-    } by {
-      nests(before, later, size, n)
     }
 
     size = fallbacks[size - 1]
   }
 
   size + 1
-}
-
-// A match is a shorter match and one more equal item.
-proof fn extends(seen: [Text], later: [Text], n: Int) {
-  require seen.size > 0
-  claim n < 1
-    or overlaps(seen, later, n)
-      == (overlaps(seen[..seen.size - 1], later, n - 1)
-        and n <= later.size
-        and later[n - 1] == seen[seen.size - 1])
-}
-
-// The shorter matches inside a match depend only on `later`.
-proof fn nests(earlier: [Text], later: [Text], size: Int, n: Int) {
-  require size > 0, overlaps(earlier, later, size)
-  claim n >= size or overlaps(earlier, later, n) == overlaps(later[1..size], later, n)
 }

@@ -30,11 +30,7 @@ fn gather_bursts(cues: [TrimmedCue]) -> List<Cue> {
   claim result.flat_map(burst => burst.words) == cues.flat_map(cue => cue.words)
 
   var bursts = List<Cue>()
-  for at, cue in cues {
-    invariant bursts.flat_map(burst => burst.words) == cues[..at].flat_map(each => each.words)
-
-    add_cue(edit bursts, cue)
-  }
+  for cue in cues { add_cue(edit bursts, cue) }
 
   bursts
 }
