@@ -1,9 +1,37 @@
 # Notes
 
+## Open questions
+- **When does a cue adjoin?** We take it to be the speaker's latest cue, if that ended at most half a second before (`MaxGap`). If another cue came in between, the two have to touch or overlap in time. So a source that restates someone's words after an interruption keeps those repeats. That seemed safer than losing the second answer in "Yes." "Sure?" "Yes."
+- **Is one word enough to be overlap?** We say yes, since a cue that grows word by word begins that way. But someone who really says "very" and "very good" in adjoining cues loses a "very", because the file looks the same.
+- **Does the reader's player show voice tags?** Names are written only as `<v Name>`, which a browser doesn't display by itself. Putting them in the text would add words that nobody said.
+- **Should a word that's longer than a line be cut?** We keep it whole, on a line of its own that's over the limit.
+
 ## Rules that must always hold
 1. A word is dropped only when it repeats the end of the same speaker's adjoining cue.
 2. Every other word appears once, in order.
 3. Nobody is given someone else's words.
 4. No written cue ends before it starts.
-5. Written cues keep to the line limits.
+5. Written cues keep to the line limits, unless one word is longer than a line.
 6. Every cue that's too fast to read is listed, and no other is.
+
+## Other rules
+Reading
+- Cues are taken in order of their start times, and ties in the file's order.
+- Names have to match exactly, apart from whitespace. Text outside a voice tag belongs to one unnamed speaker, and never to whoever spoke in the cue before.
+- Styles, regions, notes, cue names and settings, formatting tags and timestamps inside a cue aren't carried over.
+- Angle brackets that aren't a known tag, as in `<inaudible>` or `x < 5`, are kept as words.
+- A time may have unpadded fields or a decimal comma. It needs three decimal digits, and hours that fit in 32 bits.
+- Any Unicode whitespace divides words. Each Chinese or Japanese character counts as a word. Other scripts without spaces, such as Thai, are only divided at whitespace.
+
+Overlap
+- The longest match is dropped, and the spelling that came first is kept.
+- Case, and the double quotes and sentence punctuation around a word, don't affect a match. Other marks do, as in `-5` and `5%`.
+- If the source rewrites a word within the overlap, the cues don't match, and both versions are kept.
+- A one-word match is kept if the word ended a sentence in a longer cue, and comes back written differently: "Did I say no?" "No, I said yes".
+
+Writing
+- A cue's new words share its time evenly, at no more than a second each, and the last stays up until the cue ends.
+- A new cue begins at a new speaker, or at a word that starts over two seconds after the last. A full cue is ended at a sentence if one ends in its second half.
+- People who talk at once are on screen at once, but one person never has two cues there. To keep the words in order, an interruption waits until the cue before it has begun.
+- A cue is never cut to less than a second. One that has no time at all gets a second.
+- Reading speed counts the characters and spaces on a cue's lines. One speaker's fast cues are one passage if there's no gap between them.

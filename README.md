@@ -1,3 +1,80 @@
 # Meeting Caption Cleanup
 
-A library, for Go programs, that turns rolling WebVTT meeting captions into steady ones.
+A library, written in Stet for Go programs, that turns rolling WebVTT meeting captions into steady ones. It drops the words that each cue repeats from the last, rebuilds each person's turns, writes new cues within line limits, and lists the passages that are too fast to read. It only works on the bytes that you pass it, so your service keeps the files.
+
+## Try it
+You need Go 1.24 or later, and a C compiler for cgo.
+
+```sh
+stet release captions.stet --lib c -o go/lib
+cd go
+go run ./cmd/steady ../examples/meeting.vtt
+```
+
+That turns the three rolling cues of [examples/meeting.vtt](examples/meeting.vtt) into these, and says on standard error that Bob's is too fast. Put `-turns` before the file for a transcript, or `-h` for the other options.
+
+```
+WEBVTT
+
+1
+00:00:01.000 --> 00:00:04.000
+<v Ann Lee>Shall we ask R&amp;D to ship on Friday?</v>
+
+2
+00:00:04.000 --> 00:00:05.000
+<v Bob>On Friday? No, no, that's too soon.</v>
+```
+
+## Call it from Go
+Build the library as above. In your module, run `go mod edit -require captions@v0.0.0 -replace captions=PATH/go`, where PATH is this folder, and then `import "captions"`.
+
+```go
+options := captions.DefaultOptions()
+options.MaxMemory = 1 << 30
+
+result, err := captions.Clean(file, options)
+if err != nil {
+	return err
+}
+fmt.Print(result.VTT)
+for _, passage := range result.FastPassages {
+	fmt.Println(passage.StartMs, passage.Speaker, passage.Text)
+}
+```
+
+| Option | Default | Meaning |
+|-|-|-|
+| `MaxLineLength` | 42 | Characters in a line |
+| `MaxLines` | 2 | Lines in a cue |
+| `MaxCharsPerSecond` | 20 | A faster cue is listed |
+| `MaxGap` | 500 ms | Cues that are further apart don't adjoin |
+| `MaxMemory` | no limit | Bytes that one call may use. Set it if people upload the files |
+
+The result also has the `Turns`, a count of `DroppedWords`, and a count of `BackwardCues`, which ended before they started. Their words are kept, at a guessed time.
+
+A file is refused with a `*ReadError` that names the line if it isn't UTF-8 or WebVTT, or has unreadable times or text outside any cue. The other errors are `ErrBadOptions` and `ErrTooLarge`. Goroutines may call at once. An eight-hour meeting with a cue for every word takes about a second and 140 MB.
+
+[NOTES.md](NOTES.md) has the exact rules, and the open questions.
+
+## What's proved
+These are proved of the steps between the cues that were read and the cues that are handed to the writer, for every call that returns:
+- A word is dropped only if it's among a speaker's first words in a cue, and those match that speaker's last words in an adjoining cue. Which spellings match is only tested.
+- The search for that match finds the longest one.
+- All remaining words appear once, in order, under their original speaker.
+- Every cue ends after it starts, the cues start in order, and nobody has two on screen at once.
+- Every cue keeps to the line limits, except that a word longer than a line stands alone.
+- A cue is in a listed passage exactly when it's over the reading speed.
+
+## What's only tested
+- Reading and writing WebVTT's text, and dividing it into words and counting their characters. Generated names and words are written and read back.
+- That overlap really is dropped. Whole generated files are compared with a plain model.
+- How near the times are to the original's, where cues break, and the text of turns and passages.
+- The Go package and its command, including concurrent calls and very large files.
+
+Options, and any index or sum that the compiler couldn't prove safe, are checked at run time. A failed check is returned as an error.
+
+## Where things are
+- captions.stet is the interface, and speech.stet has the words and cues that the steps share.
+- webvtt/ reads and writes the format.
+- cleanup/ has the steps, in this order: overlap (with seam), timing, layout, schedule and pace.
+- go/ has the Go package and the command. test/hosts.sh runs their tests.
