@@ -59,6 +59,18 @@ test "a cue that ends before it starts keeps its words, and is counted" {
   expect cleaned.backward_cues == 1
 }
 
+test "a cue of no length gets a second too, but isn't counted as backward" {
+  (end, count) = each(("04.999", 1), ("05.000", 0))
+  cleaned = clean("WEBVTT\n\n00:05.000 --> 00:{end}\nhello", Options {})
+  expect cleaned.vtt == "WEBVTT\n\n1\n00:00:05.000 --> 00:00:06.000\nhello\n"
+  expect cleaned.backward_cues == count
+}
+
+test "a backward cue is counted even if it has no new words" {
+  file = "WEBVTT\n\n00:04.000 --> 00:05.000\nhello\n\n00:05.000 --> 00:02.000\n{each("", "hello")}"
+  expect clean(file, Options {}).backward_cues == 1
+}
+
 test "speed is judged on the written cues, without the overlap" {
   passages = clean(meeting, Options { max_chars_per_second: 12 }).fast_passages
   expect passages.map(passage => "{passage.first_cue} {passage.speaker}") == ["2 Bob"]
