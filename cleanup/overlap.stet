@@ -49,7 +49,7 @@ spec fn drops_only_overlap(
   }
 }
 
-// A speaker's first `count` words in one cue are their last in an earlier cue that adjoins it.
+// A speaker's first `count` words in one cue are their last in their latest cue, which adjoins it.
 spec fn repeats_end(
   cues: [Cue],
   earlier: Int,
@@ -58,7 +58,8 @@ spec fn repeats_end(
   count: Int,
   max_gap: Int,
 ) -> Bool {
-  0 <= earlier < at < cues.size
+  at < cues.size
+    and is_latest(cues, earlier, at, speaker)
     and cues[at].start - cues[earlier].end <= (if earlier + 1 == at { max_gap } else { 0 })
     and seam.overlaps(
       said_by(cues[earlier].words, speaker).map(word => match_key(word.text)),
@@ -67,12 +68,22 @@ spec fn repeats_end(
     )
 }
 
+// Of the cues before `until`, `earlier` is the last that has any of the speaker's words.
+spec fn is_latest(cues: [Cue], earlier: Int, until: Int, speaker: Speaker) -> Bool {
+  0 <= earlier < until <= cues.size
+    and speaks(cues[earlier], speaker)
+    and every between in earlier + 1..until { not speaks(cues[between], speaker) }
+}
+
+spec fn speaks(cue: Cue, speaker: Speaker) -> Bool { said_by(cue.words, speaker).size > 0 }
+
 // What one cue shows of one speaker.
 type Appearance { cue: Size, words: List<Word> }
 
 spec fn is_history(latest: Map<Speaker, Appearance>, cues: [Cue], until: Int) -> Bool {
   every speaker, last in latest {
-    last.cue < until <= cues.size and last.words == said_by(cues[last.cue].words, speaker)
+    is_latest(cues, last.cue, until, speaker)
+      and last.words == said_by(cues[last.cue].words, speaker)
   }
 }
 
@@ -90,6 +101,7 @@ fn count_overlaps(
 
   var dropped = Map<Speaker, Size>()
   voices = cues[at].words.group_by(word => word.speaker)
+  prove every speaker: Speaker { voices.has(speaker) == speaks(cues[at], speaker) }
   for speaker, words in voices {
     if latest.get(speaker) is some(last) and adjoins(cues, last.cue, at, max_gap) {
       count = overlap_size(last.words, words)
@@ -98,7 +110,10 @@ fn count_overlaps(
   }
 
   for speaker, words in voices {
-    invariant is_history(latest, cues, at + 1)
+    invariant every other, last in latest {
+      is_latest(cues, last.cue, if _rest.has(other) { at } else { at + 1 }, other)
+        and last.words == said_by(cues[last.cue].words, other)
+    }
 
     latest[speaker] = Appearance { cue: at, words }
   }

@@ -54,3 +54,9 @@ test "cues adjoin across another cue only if they touch" {
   expect kept([first, between, cue(1000, 2000, "<v Ann>yes I am")]).ends_with("|I am")
   expect kept([first, between, cue(1001, 2000, "<v Ann>yes I am")]).ends_with("|yes I am")
 }
+
+test "only a speaker's latest cue is matched, even while an older one is on screen" {
+  older = cue(0, 9000, "<v Ann>ship it")
+  latest = cue(1000, each(1100, 2000), "<v Ann>or wait")
+  expect kept([older, latest, cue(2000, 3000, "<v Ann>ship it now")]).ends_with("|ship it now")
+}
