@@ -14,16 +14,46 @@ pub fn remove(cues: [Cue], max_gap: Millis) -> List<TrimmedCue> {
   claim every at, cue in result { cue.words == remaining(cues[at].words, cue.dropped) }
   claim every at, cue in result { drops_only_overlap(cues, at, cue.dropped, max_gap) }
 
+  // All of the overlap is dropped, so the words that are kept are fixed by the cues and the gap.
+  claim every at, cue in result { drops_all_overlap(cues, at, cue.dropped, max_gap) }
+  claim result.flat_map(cue => cue.words) == kept_words(cues, max_gap)
+
   var trimmed = List<TrimmedCue>(), latest = Map<Speaker, Appearance>()
   for at, cue in cues {
     invariant trimmed.size == at and is_history(latest, cues, at)
+    invariant every i, done in trimmed { done.words == new_words(cues, i, cues[i].words, max_gap) }
 
     dropped = count_overlaps(cues, at, edit latest, max_gap)
     words = without_first(cue.words, dropped)
+    proof remaining_are_new(cues, at, cue.words, dropped, max_gap)
     trimmed.push(TrimmedCue { start: cue.start, end: cue.end, words, dropped })
   }
 
   trimmed
+}
+
+// All the words of a meeting that aren't overlap, in order.
+pub spec fn kept_words(cues: [Cue], max_gap: Int) -> [Word] {
+  range_list(0, cues.size).flat_map(at => new_words(cues, at, cues[at].words, max_gap))
+}
+
+// Those of `words` that aren't overlap, where `words` is the start of the cue at `at`.
+spec fn new_words(cues: [Cue], at: Int, words: [Word], max_gap: Int) -> [Word] {
+  last = words.last() else return []
+  before = words[..words.size - 1]
+  is_new = said_by(before, last.speaker).size >= repeated_count(cues, at, last.speaker, max_gap)
+  new_words(cues, at, before, max_gap) + if is_new { [last] } else { [] }
+}
+
+proof fn remaining_are_new(
+  cues: [Cue],
+  at: Int,
+  words: [Word],
+  dropped: Map<Speaker, Size>,
+  max_gap: Int,
+) {
+  require drops_all_overlap(cues, at, dropped, max_gap)
+  claim remaining(words, dropped) == new_words(cues, at, words, max_gap)
 }
 
 // The words that are left, in order, once each speaker's first few are dropped.
@@ -68,6 +98,35 @@ spec fn repeats_end(
     )
 }
 
+spec fn drops_all_overlap(cues: [Cue], at: Int, dropped: Map<Speaker, Size>, max_gap: Int) -> Bool {
+  every speaker: Speaker {
+    (dropped.get(speaker) else 0) == repeated_count(cues, at, speaker, max_gap)
+  }
+}
+
+// How many of a speaker's first words in a cue are overlap.
+spec fn repeated_count(cues: [Cue], at: Int, speaker: Speaker, max_gap: Int) -> Int {
+  cue = cues.get(at) else return 0
+  earlier = cues[..at].find_last_where(each => speaks(each, speaker)) else return 0
+  allowed_gap = if earlier + 1 == at { max_gap } else { 0 }
+  if cue.start > cues[earlier].end + allowed_gap { return 0 }
+
+  matched_count(said_by(cues[earlier].words, speaker), said_by(cue.words, speaker))
+}
+
+// The longest match, unless that's one word that ended a longer cue's sentence and was rewritten.
+spec fn matched_count(earlier: [Word], later: [Word]) -> Int {
+  size = seam.longest_up_to(
+    earlier.map(word => match_key(word.text)),
+    later.map(word => match_key(word.text)),
+    later.size,
+  )
+  if size != 1 or earlier.size == 1 { return size }
+
+  last = earlier[earlier.size - 1]
+  if last.ends_sentence() and last.text != later[0].text { 0 } else { 1 }
+}
+
 // Of the cues before `until`, `earlier` is the last that has any of the speaker's words.
 spec fn is_latest(cues: [Cue], earlier: Int, until: Int, speaker: Speaker) -> Bool {
   0 <= earlier < until <= cues.size
@@ -80,10 +139,22 @@ spec fn speaks(cue: Cue, speaker: Speaker) -> Bool { said_by(cue.words, speaker)
 // What one cue shows of one speaker.
 type Appearance { cue: Size, words: List<Word> }
 
+// The map has the latest appearance of everyone who spoke in the cues before `until`.
 spec fn is_history(latest: Map<Speaker, Appearance>, cues: [Cue], until: Int) -> Bool {
-  every speaker, last in latest {
+  every speaker: Speaker { is_up_to_date(latest, cues, until, speaker) }
+}
+
+spec fn is_up_to_date(
+  latest: Map<Speaker, Appearance>,
+  cues: [Cue],
+  until: Int,
+  speaker: Speaker,
+) -> Bool {
+  if latest.get(speaker) is some(last) {
     is_latest(cues, last.cue, until, speaker)
       and last.words == said_by(cues[last.cue].words, speaker)
+  } else {
+    every at, cue in cues { at >= until or not speaks(cue, speaker) }
   }
 }
 
@@ -98,11 +169,17 @@ fn count_overlaps(
   proved require is_history(latest, cues, at)
   claim is_history(latest, cues, at + 1)
   claim drops_only_overlap(cues, at, result, max_gap)
+  claim drops_all_overlap(cues, at, result, max_gap)
 
   var dropped = Map<Speaker, Size>()
   voices = cues[at].words.group_by(word => word.speaker)
   prove every speaker: Speaker { voices.has(speaker) == speaks(cues[at], speaker) }
   for speaker, words in voices {
+    invariant every other: Speaker {
+      (dropped.get(other) else 0)
+        == if _rest.has(other) { 0 } else { repeated_count(cues, at, other, max_gap) }
+    }
+
     if latest.get(speaker) is some(last) and adjoins(cues, last.cue, at, max_gap) {
       count = overlap_size(last.words, words)
       if count > 0 { dropped[speaker] = count }
@@ -110,9 +187,8 @@ fn count_overlaps(
   }
 
   for speaker, words in voices {
-    invariant every other, last in latest {
-      is_latest(cues, last.cue, if _rest.has(other) { at } else { at + 1 }, other)
-        and last.words == said_by(cues[last.cue].words, other)
+    invariant every other: Speaker {
+      is_up_to_date(latest, cues, if _rest.has(other) { at } else { at + 1 }, other)
     }
 
     latest[speaker] = Appearance { cue: at, words }
@@ -134,6 +210,7 @@ fn overlap_size(earlier: [Word], later: [Word]) -> Size {
     later.map(word => match_key(word.text)),
     result,
   )
+  claim result == matched_count(earlier, later)
 
   size =
     seam.longest(earlier.map(word => match_key(word.text)), later.map(word => match_key(word.text)))

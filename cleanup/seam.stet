@@ -13,8 +13,19 @@ spec fn is_longest(earlier: [Text], later: [Text], size: Int) -> Bool {
     and every other: Int { other <= size or not overlaps(earlier, later, other) }
 }
 
+// Tries every size up to `most`, starting with the longest.
+pub spec fn longest_up_to(earlier: [Text], later: [Text], most: Int) -> Int {
+  decreases most
+  claim overlaps(earlier, later, result)
+  claim every other in result + 1..most + 1 { not overlaps(earlier, later, other) }
+
+  if most <= 0 { return 0 }
+  if overlaps(earlier, later, most) { most } else { longest_up_to(earlier, later, most - 1) }
+}
+
 pub fn longest(earlier: [Text], later: [Text]) -> Size {
   claim is_longest(earlier, later, result)
+  claim result == longest_up_to(earlier, later, later.size)
 
   if later.is_empty() { return 0 }
 
