@@ -25,7 +25,7 @@ Reading
 
 Overlap
 - The longest match is dropped, and the spelling that came first is kept.
-- Case, and the double quotes and sentence punctuation around a word, don't affect a match. Other marks do, as in `-5` and `5%`.
+- A match ignores case, how an accent is encoded, whether an apostrophe is curly, double quotes around a word, `¿` or `¡` before it, and sentence punctuation after it. Other marks count, as in `we're`, `-5`, `.5` and `5%`.
 - If the source rewrites a word within the overlap, the cues don't match, and both versions are kept.
 - A one-word match is kept if the word ended a sentence in a longer cue, and comes back written differently: "Did I say no?" "No, I said yes".
 

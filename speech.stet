@@ -64,6 +64,11 @@ pub fn is_stop(c: Char) -> Bool { c is '.' | '?' | '!' | '…' | '。' | '？' |
 pub fn is_quote(c: Char) -> Bool { c is '"' | '“' | '”' | '„' | '«' | '»' | '「' | '」' }
 
 pub fn join_words(words: [Word]) -> Text {
+  claim result == joined(words)
+
+  // The spaces that are written are those that the line limits and the reading speed count.
+  claim result.size == words.sum(word => word.text.size) + space_count(words)
+
   var text = ""
   for at, word in words {
     if at > 0 and not word.is_attached { text.push(' ') }
@@ -71,6 +76,19 @@ pub fn join_words(words: [Word]) -> Text {
   }
 
   text
+}
+
+pub spec fn joined(words: [Word]) -> [u8] {
+  first = words.first() else return []
+  first.text.bytes + words[1..].flat_map(word => if word.is_attached {
+    word.text.bytes
+  } else {
+    [' '] + word.text.bytes
+  })
+}
+
+pub spec fn space_count(words: [Word]) -> Int {
+  if words.is_empty() { 0 } else { words[1..].count(word => not word.is_attached) }
 }
 
 // The number of characters that a person sees in a word.

@@ -1,5 +1,6 @@
 // Sets timed words into captions, each of one speaker and within the line limits.
 
+import unicode
 import /speech { Millis, Speaker, Word }
 import ./timing { TimedWord, untimed }
 
@@ -49,8 +50,9 @@ spec fn fits_line(line: [Word], line_length: Int) -> Bool {
   line.size == 1 or (line.size > 1 and line_width(line) <= line_length)
 }
 
+// This counts for itself, without `Word.width` or `Word.added_width`, so that it checks them too.
 pub spec fn line_width(line: [Word]) -> Int {
-  if line.is_empty() { 0 } else { line[0].width() + line[1..].sum(word => word.added_width()) }
+  line.sum(word => unicode.grapheme_count(word.text)) + speech.space_count(line)
 }
 
 // Counts the words before the next pause or change of speaker.

@@ -2,9 +2,9 @@
 //
 // Each speaker in a cue is matched separately, against all that their last cue showed of them.
 
-import unicode
 import /speech { Cue, Millis, Speaker, Word }
 import ./seam
+import ./spelling
 
 // A cue with only its new words. `dropped` says how many of each speaker's first words are gone.
 pub data TrimmedCue { start: Millis, end: Millis, words: List<Word>, dropped: Map<Speaker, Size> }
@@ -92,8 +92,8 @@ spec fn repeats_end(
     and is_latest(cues, earlier, at, speaker)
     and cues[at].start - cues[earlier].end <= (if earlier + 1 == at { max_gap } else { 0 })
     and seam.overlaps(
-      said_by(cues[earlier].words, speaker).map(word => match_key(word.text)),
-      said_by(cues[at].words, speaker).map(word => match_key(word.text)),
+      said_by(cues[earlier].words, speaker).map(word => spelling.match_key(word.text)),
+      said_by(cues[at].words, speaker).map(word => spelling.match_key(word.text)),
       count,
     )
 }
@@ -117,8 +117,8 @@ spec fn repeated_count(cues: [Cue], at: Int, speaker: Speaker, max_gap: Int) -> 
 // The longest match, unless that's one word that ended a longer cue's sentence and was rewritten.
 spec fn matched_count(earlier: [Word], later: [Word]) -> Int {
   size = seam.longest_up_to(
-    earlier.map(word => match_key(word.text)),
-    later.map(word => match_key(word.text)),
+    earlier.map(word => spelling.match_key(word.text)),
+    later.map(word => spelling.match_key(word.text)),
     later.size,
   )
   if size != 1 or earlier.size == 1 { return size }
@@ -206,14 +206,16 @@ fn adjoins(cues: [Cue], earlier: Size, later: Size, max_gap: Millis) -> Bool {
 
 fn overlap_size(earlier: [Word], later: [Word]) -> Size {
   claim seam.overlaps(
-    earlier.map(word => match_key(word.text)),
-    later.map(word => match_key(word.text)),
+    earlier.map(word => spelling.match_key(word.text)),
+    later.map(word => spelling.match_key(word.text)),
     result,
   )
   claim result == matched_count(earlier, later)
 
-  size =
-    seam.longest(earlier.map(word => match_key(word.text)), later.map(word => match_key(word.text)))
+  size = seam.longest(
+    earlier.map(word => spelling.match_key(word.text)),
+    later.map(word => spelling.match_key(word.text)),
+  )
   if size == 1 and is_coincidence(earlier, later[0]) { 0 } else { size }
 }
 
@@ -222,18 +224,6 @@ fn overlap_size(earlier: [Word], later: [Word]) -> Size {
 fn is_coincidence(earlier: [Word], first: Word) -> Bool {
   last = earlier[earlier.size - 1]
   earlier.size > 1 and last.ends_sentence() and last.text != first.text
-}
-
-// What's compared of a word. Recognizers revise case and punctuation as a sentence grows, so those
-// don't count. Marks that change the meaning do, as in -5, .5, 5% and C#.
-fn match_key(text: Str) -> Text {
-  (_, opened) = unicode.split_prefix_where(text, c => speech.is_quote(c) or c is ('¿' | '¡'))
-  (bare, _) = unicode.split_suffix_where(opened, is_closing_mark)
-  unicode.name_key(if bare.is_empty() { text } else { bare }).replace("’", "'")
-}
-
-fn is_closing_mark(c: Char) -> Bool {
-  speech.is_quote(c) or speech.is_stop(c) or c is (',' | ';' | ':' | '，' | '、' | '،')
 }
 
 fn without_first(words: [Word], dropped: Map<Speaker, Size>) -> List<Word> {

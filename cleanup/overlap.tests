@@ -33,6 +33,7 @@ test "speakers who share cues roll separately" {
 test "revised case and punctuation still match, but a changed meaning doesn't" {
   expect rolled("it's friday|“It’s Friday,” he said") == "it's friday|he said"
   expect rolled("Okay.|Okay, so") == "Okay.|so"
+  expect rolled("so we're|were you there") == "so we're|were you there"
 
   word = each("-5", ".5", "5%", "$5", "[5]")
   expect rolled("say {word}|5 more") == "say {word}|5 more"

@@ -15,6 +15,13 @@ test "a cue at exactly the limit can be read" {
   expect fast_passages([ten("Ann", 0, 499)], Int.max_value()).is_empty()
 }
 
+test "speed counts the characters that a person sees, and only the spaces that are written" {
+  speaker: Frozen<Text> = Frozen.of("Ann")
+  lines: List<List<speech.Word>> = [speech.split_words(speaker, "e\u{301} 👍🏽 今日の会議。")]
+  expect fast_passages([Caption { speaker, start: 0, end: 500, lines }], 20).is_empty()
+  expect fast_passages([Caption { speaker, start: 0, end: 499, lines }], 20).size == 1
+}
+
 test "fast cues in a row make one passage" {
   captions = [
     ten("Ann", 0, 1000),
