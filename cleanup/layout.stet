@@ -30,6 +30,8 @@ pub fn lay_out(words: [TimedWord], limits: Limits) -> List<Caption> {
 }
 
 pub fn plain_text(captions: [Caption]) -> Text {
+  claim result == speech.joined(shown_words(captions))
+
   speech.join_words(captions.flat_map(caption => caption.lines.flat_map(line => line)))
 }
 

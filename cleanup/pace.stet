@@ -15,7 +15,8 @@ pub data Passage {
 }
 
 pub fn fast_passages(captions: [Caption], max_rate: Int) -> List<Passage> {
-  claim every at, caption in captions { is_listed(result, at + 1) == exceeds(caption, max_rate) }
+  claim lists_just_the_fast(result, captions, max_rate)
+  claim are_quoted_in_order(result, captions)
 
   var passages = List<Passage>(), at: Size = 0
   while at < captions.size {
@@ -30,6 +31,29 @@ pub fn fast_passages(captions: [Caption], max_rate: Int) -> List<Passage> {
   passages
 }
 
+pub spec fn lists_just_the_fast(passages: [Passage], captions: [Caption], max_rate: Int) -> Bool {
+  every at, caption in captions { is_listed(passages, at + 1) == exceeds(caption, max_rate) }
+}
+
+// Each passage leads a reader to the right place, and no cue is in two of them.
+pub spec fn are_quoted_in_order(passages: [Passage], captions: [Caption]) -> Bool {
+  every at, passage in passages {
+    quotes_its_cues(passage, captions)
+      and every i in 0..at { passages[i].last_cue < passage.first_cue }
+  }
+}
+
+// A passage's cues exist, and it has their speaker, their times and their words.
+spec fn quotes_its_cues(passage: Passage, captions: [Caption]) -> Bool {
+  if not (1 <= passage.first_cue <= passage.last_cue <= captions.size) { return false }
+
+  run = captions[passage.first_cue - 1..passage.last_cue]
+  passage.start_ms == run[0].start
+    and passage.end_ms == run[run.size - 1].end
+    and passage.text == speech.joined(layout.shown_words(run))
+    and every caption in run { passage.speaker == caption.speaker }
+}
+
 spec fn is_listed(passages: [Passage], cue: Int) -> Bool {
   any passage in passages { passage.first_cue <= cue <= passage.last_cue }
 }
@@ -42,6 +66,7 @@ spec fn exceeds(caption: Caption, max_rate: Int) -> Bool {
 fn fast_run_size(captions: [Caption], max_rate: Int) -> Size {
   require not captions.is_empty()
   claim result <= captions.size and every i in 0..result { exceeds(captions[i], max_rate) }
+  claim every caption in captions[..result] { caption.speaker == captions[0].speaker }
   claim result > 0 or not exceeds(captions[0], max_rate)
 
   for at, caption in captions {
