@@ -5,7 +5,7 @@ import ./cleanup/overlap { TrimmedCue }
 import ./cleanup/pace { Passage }
 import ./cleanup/schedule
 import ./cleanup/timing
-import ./speech { Millis }
+import ./speech { Cue, Millis }
 import ./webvtt/reader { Fault, ReadError }
 import ./webvtt/writer
 
@@ -31,6 +31,9 @@ export fn default_options() -> Options { Options {} }
 
 // Says what's wrong with the options, if anything.
 export fn Options.problem(self) -> Text? {
+  claim (result is none)
+    == (@max_line_length > 0 and @max_lines > 0 and @max_chars_per_second > 0 and @max_gap_ms >= 0)
+
   if @max_line_length < 1 { return "the line length must be at least 1" }
   if @max_lines < 1 { return "the number of lines must be at least 1" }
   if @max_chars_per_second < 1 { return "the reading speed must be at least 1" }
@@ -44,8 +47,35 @@ export fn fault_message(fault: Fault) -> Text { fault.message }
 export fn clean(file: [u8], options: Options) -> Cleaned fails ReadError {
   require options.problem() is none
 
+  // A file is refused exactly when the reader refuses it, and for the reader's reason.
+  claim if reader.parse(file) fails error { fails error } else { succeeds }
+
+  // The file, the turns and the passages all come from the same captions, which keep the rules.
+  // - Reading and writing WebVTT's text are only tested.
+  claim if succeeds and reader.parse(file) returns cues {
+    any captions: List<Caption> {
+      keep_the_rules(captions, cues, options)
+        and result.vtt == writer.write(captions)
+        and are_turns_of(result.turns, captions)
+        and pace.lists_just_the_fast(result.fast_passages, captions, options.max_chars_per_second)
+        and pace.are_quoted_in_order(result.fast_passages, captions)
+    }
+  }
+
+  // Every word that was read is either kept or counted as dropped.
+  claim if succeeds and reader.parse(file) returns cues {
+    overlap.kept_words(cues, options.max_gap_ms).size + result.dropped_words
+      == cues.sum(cue => cue.words.size)
+  }
+
+  // A cue of no length isn't backward.
+  claim if succeeds and reader.parse(file) returns cues {
+    result.backward_cues + cues.count(cue => cue.start <= cue.end) == cues.size
+  }
+
   cues = reader.parse(file)
   trimmed = overlap.remove(cues, options.max_gap_ms)
+  proof sizes_add_up(trimmed)
   limits = Limits { line_length: options.max_line_length, lines: options.max_lines }
   captions = steady_captions(trimmed, limits)
 
@@ -56,6 +86,36 @@ export fn clean(file: [u8], options: Options) -> Cleaned fails ReadError {
     dropped_words: cues.sum(cue => cue.words.size) - trimmed.sum(cue => cue.words.size),
     backward_cues: cues.count(cue => cue.end < cue.start),
   }
+}
+
+// Rules 1 to 5 of NOTES.md, under the caller's options.
+spec fn keep_the_rules(captions: [Caption], cues: [Cue], options: Options) -> Bool {
+  layout.shown_words(captions) == overlap.kept_words(cues, options.max_gap_ms)
+    and schedule.is_playable(captions)
+    and every caption in captions {
+      layout.has_one_voice(caption)
+        and 1 <= caption.lines.size <= options.max_lines
+        and every line in caption.lines { layout.fits_line(line, options.max_line_length) }
+    }
+}
+
+// There's one turn for each run of one speaker's captions, with its times and all of its words.
+spec fn are_turns_of(turns: [Turn], captions: [Caption]) -> Bool {
+  runs = captions.chunks_by(caption => caption.speaker)
+  turns.size == runs.size and every at, turn in turns { is_turn_of(turn, runs[at]) }
+}
+
+spec fn is_turn_of(turn: Turn, run: [Caption]) -> Bool {
+  run.first() is some(first)
+    and run.last() is some(last)
+    and turn.speaker == first.speaker
+    and turn.start_ms == first.start
+    and turn.end_ms == last.end
+    and turn.text == speech.joined(layout.shown_words(run))
+}
+
+proof fn sizes_add_up(cues: [TrimmedCue]) {
+  claim cues.flat_map(cue => cue.words).size == cues.sum(cue => cue.words.size)
 }
 
 fn steady_captions(cues: [TrimmedCue], limits: Limits) -> List<Caption> {
@@ -72,6 +132,8 @@ fn steady_captions(cues: [TrimmedCue], limits: Limits) -> List<Caption> {
 }
 
 fn turn_of(captions: [Caption]) -> Turn {
+  claim is_turn_of(result, captions)
+
   Turn {
     speaker: captions[0].speaker,
     start_ms: captions[0].start,

@@ -83,3 +83,23 @@ test "Japanese loses its overlap and is wrapped, with no spaces added" {
   expect cleaned.vtt == "WEBVTT\n\n1\n00:00:00.000 --> 00:00:02.000\n今日の会議を\n始めます。\n"
   expect cleaned.turns[0].text == "今日の会議を始めます。"
 }
+
+test "the defaults are those in the README" {
+  expect default_options()
+    == Options { max_line_length: 42, max_lines: 2, max_chars_per_second: 20, max_gap_ms: 500 }
+}
+
+test "the largest options and the latest times don't overflow" {
+  most = Int.max_value()
+  options = Options {
+    max_line_length: most,
+    max_lines: most,
+    max_chars_per_second: most,
+    max_gap_ms: most,
+  }
+
+  late = "4294967295:59:58.999 --> 4294967295:59:59.999"
+  cleaned = clean("WEBVTT\n\n00:00.000 --> 00:00.001\na\n\n{late}\na b", options)
+  expect cleaned.vtt == "WEBVTT\n\n1\n00:00:00.000 --> 00:00:00.001\na\n\n2\n{late}\nb\n"
+  expect cleaned.fast_passages.is_empty()
+}

@@ -48,7 +48,7 @@ pub spec fn fits(lines: [List<Word>], limits: Limits) -> Bool {
   1 <= lines.size <= limits.lines and every line in lines { fits_line(line, limits.line_length) }
 }
 
-spec fn fits_line(line: [Word], line_length: Int) -> Bool {
+pub spec fn fits_line(line: [Word], line_length: Int) -> Bool {
   line.size == 1 or (line.size > 1 and line_width(line) <= line_length)
 }
 
