@@ -56,6 +56,7 @@ func TestHugeCues(t *testing.T) {
 		"stuck":      {stuck + stuck, stuck + "yes " + stuck, n},
 		"crowd":      {crowd.String(), crowd.String(), n},
 		"brackets":   {strings.Repeat("<1", n) + ">", "end", 0},
+		"unclosed":   {strings.Repeat("<b ", n) + "<x>", "end", 0},
 		"ampersands": {strings.Repeat("&a", n), "end", 0},
 		"lines":      {strings.Repeat("a\n", n), "a", 1},
 	} {

@@ -46,9 +46,10 @@ fn Reading.flush(edit self) {
 
 // Cuts off the tag that a piece ends with, if any. A browser hides everything after any "<", which
 // would lose the words of "x < 5" or "<inaudible>". So only a tag that we know counts as one.
+// The search runs backward, or the "<v" in "u<v so <v Bob>" would swallow Bob's tag.
 fn cut_tag(piece: Str) -> (Str, Tag?) {
   open = piece.strip_suffix(">") else return (piece, none)
-  for at, byte in open.bytes {
+  for at, byte in reverse open.bytes {
     if byte == '<' and parse_tag(open[at + 1..]) is some(tag) { return (open[..at], tag) }
   }
 
@@ -64,6 +65,10 @@ fn parse_tag(inside: Str) -> Tag? {
   if is_time { return :decoration }
 
   name = inside[..inside.bytes.skip(0, name_bytes)]
+
+  // Only a speaker's name may hold a "<". Otherwise this is speech, as in "j <i or <inaudible>".
+  if name != "v" and inside.has('<') { return none }
+
   match name.trim_prefix("/") {
     "v" => if name == "v" { :voice(voice_name(inside)) } else { :voice_end }
     "br" | "br/" | "rt" => :separator

@@ -28,3 +28,10 @@ test "angle brackets that aren't a known tag stay as words" {
   expect heard("<v Ann>x < 5 or y > 3</v>") == "Ann:x Ann:< Ann:5 Ann:or Ann:y Ann:> Ann:3"
   expect heard("<inaudible> <5> <3 <i>ok</i> <very") == ":<inaudible> :<5> :<3 :ok :<very"
 }
+
+test "a bracket that's never closed doesn't swallow words, or the next speaker's tag" {
+  expect heard("<v Ann>is a<b here\n<v Bob>yes") == "Ann:is Ann:a<b Ann:here Bob:yes"
+  expect heard("<v Ann>if a <b then</v> [door]") == "Ann:if Ann:a Ann:<b Ann:then :[door]"
+  expect heard("<v Ann>u<v so</v> x") == "Ann:u<v Ann:so :x"
+  expect heard("j <i means <inaudible> ok") == ":j :<i :means :<inaudible> :ok"
+}
