@@ -1,0 +1,173 @@
+// Checks everything that `clean` returns against a plain model and against the written file, for
+// varied spellings, speakers, times and options. Nothing else of the library is called, so a slip
+// in one of its helpers can't be in the model too.
+
+import /captions { Options, Turn }
+import /cleanup/pace { Passage }
+import ./meetings {
+  Draft, Meeting, Pick, Said, Source, Tick, Token, Voice, escaped, file_of, stamp, text_of,
+}
+
+type Small = Int where 1 <= it <= 14
+data Settings { width: Small, height: Tick, speed: Small, gap: Tick }
+
+fn options_of(settings: Settings) -> Options {
+  Options {
+    max_line_length: settings.width,
+    max_lines: 1 + settings.height,
+    max_chars_per_second: settings.speed,
+    max_gap_ms: settings.gap * 250,
+  }
+}
+
+fn model_overlap(sources: [Source], at: Size, voice: Voice, max_gap: Int) -> Int {
+  earlier = sources[..at].find_last_where(source => source.words.any(said => said.voice == voice))
+    else return 0
+  allowed_gap = if earlier == at - 1 { max_gap } else { 0 }
+  if sources[at].start > sources[earlier].end + allowed_gap { return 0 }
+
+  before = sources[earlier].words.filter(said => said.voice == voice).map(said => said.token)
+  now = sources[at].words.filter(said => said.voice == voice).map(said => said.token)
+  (ending, opening) = (before.map(token => token.word), now.map(token => token.word))
+  var size = min(before.size, now.size)
+  while ending.last_items(size) != opening.first_items(size) { size -= 1 }
+
+  last = before[before.size - 1]
+  if size == 1 and before.size > 1 and last.ends_sentence and last != now[0] { 0 } else { size }
+}
+
+fn model_words(unsorted: [Source], max_gap: Int) -> List<Said> {
+  sources = unsorted.sorted_by(source => source.start)
+  var kept = List<Said>()
+  for at, source in sources {
+    for i, said in source.words {
+      rank = source.words[..i].count(other => other.voice == said.voice)
+      if rank >= model_overlap(sources, at, said.voice, max_gap) { kept.push(said) }
+    }
+  }
+
+  kept
+}
+
+// A cue of the written file.
+data Written { number: Int, voice: Voice, start: Int, end: Int, lines: List<List<Said>> }
+
+// Reads the written file, and expects it to have just these words, in order, under their speakers.
+fn read_back(vtt: Str, words: [Said]) -> List<Written> {
+  blocks = vtt.split_text("\n\n")
+  expect blocks[0].trim_end() == "WEBVTT"
+
+  var cues = List<Written>(), used = 0
+  for at, block in blocks[1..] {
+    cue = read_cue(block, at + 1, words[used..])
+    used += words_in([cue]).size
+    cues.push(cue)
+  }
+
+  expect used == words.size
+  cues
+}
+
+fn read_cue(block: Str, number: Int, words: [Said]) -> Written {
+  rows = block.lines()
+  (start, end) = (millis(rows[1][..12]), millis(rows[1][17..]))
+  expect rows[0] == "{number}" and rows[1] == "{stamp(start)} --> {stamp(end)}"
+  expect not words.is_empty()
+
+  voice = words[0].voice
+  text = rows[2..].join("\n")
+  expect text.starts_with(voice.opening) and text.ends_with(voice.closing)
+
+  var lines = List<List<Said>>(), rest = words
+  for row in text.trim_prefix(voice.opening).trim_suffix(voice.closing).split('\n') {
+    var size = 1
+    while size < rest.size and escaped(text_of(rest[..size])).size < row.size { size += 1 }
+    line = rest[..size]
+    expect row == escaped(text_of(line)) and line.all(said => said.voice == voice)
+    lines.push(line)
+    rest = rest[size..]
+  }
+
+  Written { number, voice, start, end, lines }
+}
+
+fn millis(time: Str) -> Int {
+  fields = time.replace(".", "").split(':').filter_map(field => field.to_int())
+  fields[0] * 3_600_000 + fields[1] * 60_000 + fields[2]
+}
+
+fn words_in(cues: [Written]) -> List<Said> {
+  cues.flat_map(cue => cue.lines.flat_map(line => line))
+}
+
+fn width(line: [Said]) -> Int {
+  line.sum(said => said.token.width) + text_of(line).count(" ")
+}
+
+fn model_turns(cues: [Written]) -> List<Turn> {
+  cues.chunks_by(cue => cue.voice).map(run => Turn {
+    speaker: run[0].voice.speaker,
+    start_ms: run[0].start,
+    end_ms: run.map(cue => cue.end).max() else panic("a run is never empty"),
+    text: text_of(words_in(run)),
+  })
+}
+
+fn model_passages(cues: [Written], speed: Int) -> List<Passage> {
+  var runs = List<List<Written>>()
+  for cue in cues.filter(each => each.lines.sum(width) * 1000 > speed * (each.end - each.start)) {
+    goes_on = runs.last()?.last() is some(last)
+      and (last.number + 1, last.voice, last.end) == (cue.number, cue.voice, cue.start)
+    if goes_on { runs[runs.size - 1].push(cue) } else { runs.push([cue]) }
+  }
+
+  runs.map(run => {
+    (first, last) = (run[0], run[run.size - 1])
+    Passage {
+      speaker: first.voice.speaker,
+      first_cue: first.number,
+      last_cue: last.number,
+      start_ms: first.start,
+      end_ms: last.end,
+      chars_per_second: F64(run.sum(cue => cue.lines.sum(width)) * 1000)
+        / F64(last.end - first.start),
+      text: text_of(words_in(run)),
+    }
+  })
+}
+
+fn check_meeting(sources: [Source], options: Options) {
+  cleaned = captions.clean(file_of(sources), options)
+  words = model_words(sources, options.max_gap_ms)
+  cues = read_back(cleaned.vtt, words)
+  for at, cue in cues {
+    expect cue.start < cue.end and cue.lines.size <= options.max_lines
+    expect cue.lines.all(line => line.size == 1 or width(line) <= options.max_line_length)
+    for earlier in cues[..at] {
+      expect cue.start >= if earlier.voice == cue.voice { earlier.end } else { earlier.start }
+    }
+  }
+
+  expect cleaned.turns == model_turns(cues)
+  expect cleaned.fast_passages == model_passages(cues, options.max_chars_per_second)
+  expect cleaned.dropped_words == sources.sum(source => source.words.size) - words.size
+  expect cleaned.backward_cues == sources.count(source => source.end < source.start)
+}
+
+test "the whole result agrees with the model and the written file" (
+  meeting: Meeting,
+  settings: Settings,
+) {
+  check_meeting(meeting.sources(), options_of(settings))
+}
+
+test "every pair of spellings meets at a seam" {
+  (last, first) = (each(Token.all), each(Token.all))
+  lead: List<(Pick, Pick)> = each([], [(0, 0)])
+  drafts: List<Draft> = [
+    Draft { delay: 0, is_late: false, length: 3, words: lead + [(0, 1)] },
+    Draft { delay: 4, is_late: false, length: 3, words: [(0, 2), (0, 1)] },
+  ]
+  meeting = Meeting { voices: [Voice.ann; 3], tokens: [:bb, last, first], drafts }
+  check_meeting(meeting.sources(), Options {})
+}
