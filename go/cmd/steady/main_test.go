@@ -1,6 +1,8 @@
 package main
 
 import (
+	"os"
+	"path/filepath"
 	"strings"
 	"testing"
 )
@@ -37,6 +39,22 @@ func TestCommand(t *testing.T) {
 		code := run(strings.Fields(want.args), &stdout, &stderr)
 		if code != want.code || stdout.String() != want.stdout || stderr.String() != want.stderr {
 			t.Errorf("steady %s gave %d, %q and %q", want.args, code, &stdout, &stderr)
+		}
+	}
+}
+
+func TestLimitFlagsApply(t *testing.T) {
+	const file = "WEBVTT\n\n00:00.000 --> 00:01.000\na b\n\n00:01.700 --> 00:03.000\nb c d e\n"
+	path := filepath.Join(t.TempDir(), "gap.vtt")
+	if err := os.WriteFile(path, []byte(file), 0o600); err != nil {
+		t.Fatal(err)
+	}
+
+	for gap, lines := range map[string]string{"699ms": "a b\nb c\nd e\n", "700ms": "a b\nc d\ne\n"} {
+		var output strings.Builder
+		code := run([]string{"-width", "3", "-lines", "4", "-gap", gap, path}, &output, &output)
+		if code != 0 || output.String() != "WEBVTT\n\n1\n00:00:00.000 --> 00:00:03.000\n"+lines {
+			t.Errorf("a gap of %s gave %d and %q", gap, code, &output)
 		}
 	}
 }
