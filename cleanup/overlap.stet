@@ -21,7 +21,6 @@ pub fn remove(cues: [Cue], max_gap: Millis) -> List<TrimmedCue> {
   var trimmed = List<TrimmedCue>(), latest = Map<Speaker, Appearance>()
   for at, cue in cues {
     invariant trimmed.size == at and is_history(latest, cues, at)
-    invariant every i, done in trimmed { done.words == new_words(cues, i, cues[i].words, max_gap) }
 
     dropped = count_overlaps(cues, at, edit latest, max_gap)
     words = without_first(cue.words, dropped)

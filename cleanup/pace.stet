@@ -20,6 +20,7 @@ pub fn fast_passages(captions: [Caption], max_rate: Int) -> List<Passage> {
 
   var passages = List<Passage>(), at: Size = 0
   while at < captions.size {
+    // The passages so far all end before this caption, so a new one can't share a cue with them.
     invariant at <= captions.size and every passage in passages { passage.last_cue <= at }
     decreases captions.size - at
 
