@@ -5,6 +5,7 @@
 - **Is one word enough to be overlap?** We say yes, since a cue that grows word by word begins that way. But someone who really says "very" and "very good" in adjoining cues loses a "very", because the file looks the same.
 - **Does the reader's player show voice tags?** Names are written only as `<v Name>`, which a browser doesn't display by itself. Putting them in the text would add words that nobody said.
 - **Should a word that's longer than a line be cut?** We keep it whole, on a line of its own that's over the limit.
+- **Should a line of spaces end a cue?** We say no, as WebVTT does, since a cue's text may begin with one. But if a file has such lines between its cues, the next cue's number is read as a word, and the overlap after it is kept.
 
 ## Rules that must always hold
 1. A word is dropped only when it repeats the end of the same speaker's adjoining cue.

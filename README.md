@@ -57,18 +57,24 @@ A file is refused with a `*ReadError` that names the line if it isn't UTF-8 or W
 [NOTES.md](NOTES.md) has the exact rules, and the open questions.
 
 ## What's proved
-These are proved of the steps between the cues that were read and the cues that are handed to the writer, for every call that returns:
-- A word is dropped only if it's among a speaker's first words in a cue, and those match that speaker's last words in an adjoining cue. Which spellings match is only tested.
-- The search for that match finds the longest one.
+These are proved of `clean`, the function that Go calls, for any file and any valid options, whenever it returns. The proofs start at the cues that the reader gives it, and stop at the cues that it hands to the writer.
+- A word is dropped only if it's among a speaker's first words in a cue, those match their last words in their latest cue, and that cue adjoins under `MaxGap`.
+- The longest such match is always dropped. The exception is a single word that ended a sentence in a longer cue and comes back written differently. Which words end a sentence is only tested.
+- Matching ignores only the listed quotes and punctuation around a word, the shape of an apostrophe, and what Stet's `unicode.name_key` folds. That this folds just case and the encoding of accents is only tested.
 - All remaining words appear once, in order, under their original speaker.
 - Every cue ends after it starts, the cues start in order, and nobody has two on screen at once.
-- Every cue keeps to the line limits, except that a word longer than a line stands alone.
-- A cue is in a listed passage exactly when it's over the reading speed.
+- Every cue keeps to `MaxLines` and `MaxLineLength`, except that a word longer than a line stands alone. A line's length is its spaces and each word's characters, as Stet's `unicode.grapheme_count` counts them.
+- A cue is in a listed passage exactly when it's over `MaxCharsPerSecond`, by the same count. The passages are in order, share no cue, and have their own cues' speaker, times and words.
+- There's one turn for each run of one speaker's cues, with its times and all of its words.
+- `DroppedWords` and `BackwardCues` are exact, and a file is refused only if the reader refuses it.
+
+One part of the format is proved too: a time of under 2^32 hours reads back as it was written.
 
 ## What's only tested
-- Reading and writing WebVTT's text, and dividing it into words and counting their characters. Generated names and words are written and read back.
-- That overlap really is dropped. Whole generated files are compared with a plain model.
-- How near the times are to the original's, where cues break, and the text of turns and passages.
+- The rest of reading and writing WebVTT: which files are refused, the order of the cues, dividing text into words, and finding each word's speaker. Generated names and words are written and read back.
+- The written file as a whole. Generated meetings vary the spellings, the speakers, the order of cues and the first four options. The written words are compared with a plain model, and the turns and fast passages with the written cues.
+- How near the times are to the original's, where lines and cues break, where one passage ends and the next begins, and a passage's `CharsPerSecond`.
+- That a call finishes without a panic, even on a damaged file.
 - The Go package and its command, including concurrent calls and very large files.
 
 Options, and any index or sum that the compiler couldn't prove safe, are checked at run time. A failed check is returned as an error.
@@ -76,5 +82,6 @@ Options, and any index or sum that the compiler couldn't prove safe, are checked
 ## Where things are
 - captions.stet is the interface, and speech.stet has the words and cues that the steps share.
 - webvtt/ reads and writes the format.
-- cleanup/ has the steps, in this order: overlap (with seam), timing, layout, schedule and pace.
+- cleanup/ has the steps, in this order: overlap (with seam and spelling), timing, layout, schedule and pace.
+- tests/ compares whole files with plain models.
 - go/ has the Go package and the command. test/hosts.sh runs their tests.
