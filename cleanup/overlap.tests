@@ -30,6 +30,10 @@ test "speakers who share cues roll separately" {
   expect rolled("<v Ann>a b|<v Ann>a b<v Bob>b<v Ann>c|<v Ann>b<v Bob>b<v Ann>c d") == "a b|b c|d"
 }
 
+test "an answer that's given again after the first has scrolled off is kept" {
+  expect rolled("<v Ann>Yes.<v Bob>Sure?|<v Bob>Sure?<v Ann>Yes.") == "Yes. Sure?|Yes."
+}
+
 test "revised case and punctuation still match, but a changed meaning doesn't" {
   expect rolled("it's friday|“It’s Friday,” he said") == "it's friday|he said"
   expect rolled("Okay.|Okay, so") == "Okay.|so"
