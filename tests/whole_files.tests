@@ -115,3 +115,26 @@ test "a conversation comes back exactly from a window that rolls over it" (
 
   expect words_in(captions.clean(file_of(sources), Options {}).vtt) == script
 }
+
+// Every other word is unique, so there's only one conversation that the cues could be showing.
+test "a conversation comes back exactly even if people repeat themselves" (
+  remarks: List<(Voice, Voice, Token)>,
+  shared_words: Tick,
+  new_words: Tick,
+  linger: Tick,
+) {
+  var script = List<Said>()
+  for at, (voice, answerer, answer) in remarks {
+    script.push(("{voice.name}", "word{at}"))
+    script.push(("{answerer.name}", "{answer.name}"))
+  }
+
+  step = 1 + new_words
+  sources = List.filled_by(script.size.ceil_div(step), i => Source {
+    start: i * 300,
+    end: (i + 1 + linger) * 300,
+    words: script[max(0, i * step - 1 - shared_words)..min(script.size, (i + 1) * step)],
+  })
+
+  expect words_in(captions.clean(file_of(sources), Options {}).vtt) == script
+}
