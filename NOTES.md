@@ -1,7 +1,7 @@
 # Notes
 
 ## Open questions
-- **When does a cue adjoin?** We take it to be the speaker's latest cue, if that ended at most half a second before (`MaxGap`). If another cue came in between, the two have to touch or overlap in time. So a source that restates someone's words after an interruption keeps those repeats. That seemed safer than losing the second answer in "Yes." "Sure?" "Yes."
+- **When does a cue adjoin?** We take it to be the speaker's latest cue, if that ended at most half a second before (`MaxGap`). If another cue came in between, the two have to touch or overlap in time. So a source that restates someone's words after an interruption, or moves them below it, keeps those repeats. That seemed safer than losing the second answer in "Yes." "Sure?" "Yes."
 - **Is one word enough to be overlap?** We say yes, since a cue that grows word by word begins that way. But someone who really says "very" and "very good" in adjoining cues loses a "very", because the file looks the same.
 - **Does the reader's player show voice tags?** Names are written only as `<v Name>`, which a browser doesn't display by itself. Putting them in the text would add words that nobody said.
 - **Should a word that's longer than a line be cut?** We keep it whole, on a line of its own that's over the limit.
@@ -26,6 +26,7 @@ Reading
 
 Overlap
 - The longest match is dropped, and the spelling that came first is kept.
+- A cue that begins with the end of the one before, speakers and all, has scrolled, and the rest of it is new. So "Ann: Yes. Bob: Sure?" and then "Bob: Sure? Ann: Yes." keeps both answers. In any other cue, each speaker is matched separately.
 - A match ignores case, how an accent is encoded, whether an apostrophe is curly, double quotes around a word, `¿` or `¡` before it, and sentence punctuation after it. Other marks count, as in `we're`, `-5`, `.5` and `5%`.
 - If the source rewrites a word within the overlap, the cues don't match, and both versions are kept.
 - A one-word match is kept if the word ended a sentence in a longer cue, and comes back written differently: "Did I say no?" "No, I said yes".

@@ -59,7 +59,7 @@ A file is refused with a `*ReadError` that names the line if it isn't UTF-8 or W
 ## What's proved
 These are proved of `clean`, the function that Go calls, for any file and any valid options, whenever it returns. The proofs start at the cues that the reader gives it, and stop at the cues that it hands to the writer.
 - A word is dropped only if it's among a speaker's first words in a cue, those match their last words in their latest cue, and that cue adjoins under `MaxGap`.
-- The longest such match is always dropped. The exception is a single word that ended a sentence in a longer cue and comes back written differently. Which words end a sentence is only tested.
+- The longest such match is always dropped, with two exceptions. If a cue begins with the end of the one before, speakers and all, the rest of it is new and is kept. And a single word is kept if it ended a sentence in a longer cue and comes back written differently. Which words end a sentence is only tested.
 - Matching ignores only the listed quotes and punctuation around a word, the shape of an apostrophe, and what Stet's `unicode.name_key` folds. That this folds just case and the encoding of accents is only tested.
 - All remaining words appear once, in order, under their original speaker.
 - Every cue ends after it starts, the cues start in order, and nobody has two on screen at once.

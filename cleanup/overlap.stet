@@ -1,6 +1,7 @@
 // Removes the words that a rolling cue repeats from the one before it.
 //
 // Each speaker in a cue is matched separately, against all that their last cue showed of them.
+// But once a cue has scrolled, the words below the part that moved up are new, whoever says them.
 
 import /speech { Cue, Millis, Speaker, Word }
 import ./seam
@@ -110,7 +111,20 @@ spec fn repeated_count(cues: [Cue], at: Int, speaker: Speaker, max_gap: Int) -> 
   allowed_gap = if earlier + 1 == at { max_gap } else { 0 }
   if cue.start > cues[earlier].end + allowed_gap { return 0 }
 
-  matched_count(said_by(cues[earlier].words, speaker), said_by(cue.words, speaker))
+  repeatable = cue.words[..repeatable_count(cues, at)]
+  matched_count(said_by(cues[earlier].words, speaker), said_by(repeatable, speaker))
+}
+
+// How many of a cue's first words can be overlap: those that scrolled, or else all of them.
+spec fn repeatable_count(cues: [Cue], at: Int) -> Int {
+  cue = cues.get(at) else return 0
+  above = cues.get(at - 1) else return cue.words.size
+  size = seam.longest_up_to(
+    above.words.map(word => (word.speaker, spelling.match_key(word.text))),
+    cue.words.map(word => (word.speaker, spelling.match_key(word.text))),
+    cue.words.size,
+  )
+  if size == 0 { cue.words.size } else { size }
 }
 
 // The longest match, unless that's one word that ended a longer cue's sentence and was rewritten.
@@ -171,9 +185,8 @@ fn count_overlaps(
   claim drops_all_overlap(cues, at, result, max_gap)
 
   var dropped = Map<Speaker, Size>()
-  voices = cues[at].words.group_by(word => word.speaker)
-  prove every speaker: Speaker { voices.has(speaker) == speaks(cues[at], speaker) }
-  for speaker, words in voices {
+  repeatable = cues[at].words[..repeatable_size(cues, at)].group_by(word => word.speaker)
+  for speaker, words in repeatable {
     invariant every other: Speaker {
       (dropped.get(other) else 0)
         == if _rest.has(other) { 0 } else { repeated_count(cues, at, other, max_gap) }
@@ -185,6 +198,8 @@ fn count_overlaps(
     }
   }
 
+  voices = cues[at].words.group_by(word => word.speaker)
+  prove every speaker: Speaker { voices.has(speaker) == speaks(cues[at], speaker) }
   for speaker, words in voices {
     invariant every other: Speaker {
       is_up_to_date(latest, cues, if _rest.has(other) { at } else { at + 1 }, other)
@@ -195,6 +210,21 @@ fn count_overlaps(
 
   dropped
 }
+
+// A cue has scrolled if it begins with the end of the one before, speakers and all. So when
+// "Yes." "Sure?" becomes "Sure?" "Yes.", the first answer has left the screen, and this one is new.
+fn repeatable_size(cues: [Cue], at: Size) -> Size {
+  require at < cues.size
+  claim result == repeatable_count(cues, at) and result <= cues[at].words.size
+
+  words = cues[at].words
+  if at == 0 { return words.size }
+
+  scrolled = seam.longest(cues[at - 1].words.map(voiced_key), words.map(voiced_key))
+  if scrolled > 0 { scrolled } else { words.size }
+}
+
+fn voiced_key(word: Word) -> (Speaker, Text) { (word.speaker, spelling.match_key(word.text)) }
 
 // If another cue came in between, the speaker's words must never have left the screen. Otherwise
 // the second answer in a quick "Yes." "Sure?" "Yes." would be taken for overlap.

@@ -4,17 +4,17 @@
 // long cues that say one word over and over, as a stuck speech recognizer does.
 
 // The last `size` items of `earlier` are the first of `later`.
-pub spec fn overlaps(earlier: [Text], later: [Text], size: Int) -> Bool {
+pub spec fn overlaps<T: Equal>(earlier: [T], later: [T], size: Int) -> Bool {
   0 <= size <= min(earlier.size, later.size) and earlier[earlier.size - size..] == later[..size]
 }
 
-spec fn is_longest(earlier: [Text], later: [Text], size: Int) -> Bool {
+spec fn is_longest<T: Equal>(earlier: [T], later: [T], size: Int) -> Bool {
   overlaps(earlier, later, size)
     and every other: Int { other <= size or not overlaps(earlier, later, other) }
 }
 
 // Tries every size up to `most`, starting with the longest.
-pub spec fn longest_up_to(earlier: [Text], later: [Text], most: Int) -> Int {
+pub spec fn longest_up_to<T: Equal>(earlier: [T], later: [T], most: Int) -> Int {
   decreases most
   claim overlaps(earlier, later, result)
   claim every other in result + 1..most + 1 { not overlaps(earlier, later, other) }
@@ -23,7 +23,7 @@ pub spec fn longest_up_to(earlier: [Text], later: [Text], most: Int) -> Int {
   if overlaps(earlier, later, most) { most } else { longest_up_to(earlier, later, most - 1) }
 }
 
-pub fn longest(earlier: [Text], later: [Text]) -> Size {
+pub fn longest<T: Equal>(earlier: [T], later: [T]) -> Size {
   claim is_longest(earlier, later, result)
   claim result == longest_up_to(earlier, later, later.size)
 
@@ -42,12 +42,12 @@ pub fn longest(earlier: [Text], later: [Text]) -> Size {
 }
 
 // When a match of n items can't go on, entry n - 1 is the next longest match that's inside it.
-spec fn are_fallbacks(fallbacks: [Size], later: [Text]) -> Bool {
+spec fn are_fallbacks<T: Equal>(fallbacks: [Size], later: [T]) -> Bool {
   fallbacks.size <= later.size
     and every at, size in fallbacks { is_longest(later[1..at + 1], later, size) }
 }
 
-fn fallback_table(later: [Text]) -> List<Size> {
+fn fallback_table<T: Equal>(later: [T]) -> List<Size> {
   require not later.is_empty()
   claim result.size == later.size and are_fallbacks(result, later)
 
@@ -60,7 +60,7 @@ fn fallback_table(later: [Text]) -> List<Size> {
 }
 
 // Given the longest match before the last item of `seen`, returns the longest that includes it.
-fn advance(seen: [Text], later: [Text], fallbacks: [Size], matched: Size) -> Size {
+fn advance<T: Equal>(seen: [T], later: [T], fallbacks: [Size], matched: Size) -> Size {
   require not seen.is_empty(), matched <= fallbacks.size
   spec before = seen[..seen.size - 1]
   proved require are_fallbacks(fallbacks, later), is_longest(seen[..seen.size - 1], later, matched)

@@ -20,6 +20,17 @@ fn options_of(settings: Settings) -> Options {
   }
 }
 
+// The part of a cue that scrolled up from the one before, or all of it if nothing did.
+fn model_repeatable(sources: [Source], at: Size) -> [Said] {
+  above = sources[at - 1].words.map(said => (said.voice, said.token.word))
+  now = sources[at].words.map(said => (said.voice, said.token.word))
+  for size in reverse 1..=min(above.size, now.size) {
+    if above.last_items(size) == now[..size] { return sources[at].words[..size] }
+  }
+
+  sources[at].words
+}
+
 fn model_overlap(sources: [Source], at: Size, voice: Voice, max_gap: Int) -> Int {
   earlier = sources[..at].find_last_where(source => source.words.any(said => said.voice == voice))
     else return 0
@@ -27,7 +38,7 @@ fn model_overlap(sources: [Source], at: Size, voice: Voice, max_gap: Int) -> Int
   if sources[at].start > sources[earlier].end + allowed_gap { return 0 }
 
   before = sources[earlier].words.filter(said => said.voice == voice).map(said => said.token)
-  now = sources[at].words.filter(said => said.voice == voice).map(said => said.token)
+  now = model_repeatable(sources, at).filter(said => said.voice == voice).map(said => said.token)
   (ending, opening) = (before.map(token => token.word), now.map(token => token.word))
   var size = min(before.size, now.size)
   while ending.last_items(size) != opening.first_items(size) { size -= 1 }

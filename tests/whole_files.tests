@@ -37,6 +37,16 @@ fn words_in(vtt: Str) -> List<Said> {
   reader.parse(vtt).flat_map(cue => cue.words.map(word => ("{word.speaker}", word.text)))
 }
 
+// The part of a cue that scrolled up from the one before, or all of it if nothing did.
+fn model_repeatable(sources: [Source], at: Size) -> [Said] {
+  (above, words) = (sources[at - 1].words, sources[at].words)
+  for size in reverse 1..=min(above.size, words.size) {
+    if above.last_items(size) == words[..size] { return words[..size] }
+  }
+
+  words
+}
+
 fn model_overlap(sources: [Source], at: Size, name: Str) -> Int {
   earlier =
     sources[..at].find_last_where(source => source.words.any(said => said.0 == name)) else return 0
@@ -44,7 +54,7 @@ fn model_overlap(sources: [Source], at: Size, name: Str) -> Int {
   if sources[at].start > sources[earlier].end + allowed_gap { return 0 }
 
   before = sources[earlier].words.filter(said => said.0 == name)
-  now = sources[at].words.filter(said => said.0 == name)
+  now = model_repeatable(sources, at).filter(said => said.0 == name)
   var size = min(before.size, now.size)
   while before.last_items(size) != now.first_items(size) { size -= 1 }
   size
