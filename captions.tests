@@ -1,3 +1,5 @@
+import ./webvtt/timestamp
+
 const meeting = """
   WEBVTT
 
@@ -102,4 +104,15 @@ test "the largest options and the latest times don't overflow" {
   cleaned = clean("WEBVTT\n\n00:00.000 --> 00:00.001\na\n\n{late}\na b", options)
   expect cleaned.vtt == "WEBVTT\n\n1\n00:00:00.000 --> 00:00:00.001\na\n\n2\n{late}\nb\n"
   expect cleaned.fast_passages.is_empty()
+}
+
+test "a minute of two people talking at once doesn't delay what follows" {
+  var file = "WEBVTT\n"
+  for i in 0..300 {
+    times = "{timestamp.format(i * 200)} --> {timestamp.format(i * 200 + 3000)}"
+    file.add("\n{times}\n<v {if i % 2 == 0 { "Ann" } else { "Bob" }}>word{i}\n")
+  }
+
+  file.add("\n01:05.000 --> 01:08.000\n<v Chair>Next item.\n")
+  expect clean(file, Options {}).turns.last()?.start_ms == 65_000
 }
