@@ -148,3 +148,29 @@ test "a conversation comes back exactly even if people repeat themselves" (
 
   expect words_in(captions.clean(file_of(sources), Options {}).vtt) == script
 }
+
+table Talkers | names: Str {
+  ann         | "ann"
+  bob         | "bob"
+  both        | "ann bob"
+  reversed    | "bob ann"
+}
+
+// The screen is updated every 300 ms, with a new word for each person who's talking.
+test "a written cue starts before the update after its first word, however long cues stay up" (
+  updates: List<Talkers>,
+  share_cues: Bool,
+  linger: Tick,
+) {
+  var sources = List<Source>()
+  for at, talkers in updates + [Talkers.ann] {
+    words: List<Said> = talkers.names.words().map(name => ("{name}", "{at}"))
+    for part in words.chunks(if share_cues { 2 } else { 1 }) {
+      sources.push(Source { start: at * 300, end: (at + 1) * 300 + linger * 700, words: part })
+    }
+  }
+
+  for cue in reader.parse(captions.clean(file_of(sources), Options {}).vtt) {
+    expect cue.words[0].text.to_int() == cue.start / 300
+  }
+}
