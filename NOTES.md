@@ -32,8 +32,8 @@ Overlap
 - A one-word match is kept if the word ended a sentence in a longer cue, and comes back written differently: "Did I say no?" "No, I said yes".
 
 Writing
-- A cue's new words share its time evenly, at no more than a second each, and the last stays up until the cue ends.
+- A cue's new words share its time evenly, at no more than a second each, and the last stays up until the cue ends. That time is cut short when their speaker goes on, even after someone else.
 - A new cue begins at a new speaker, or at a word that starts over two seconds after the last. A full cue is ended at a sentence if one ends in its second half.
 - People who talk at once are on screen at once, but one person never has two cues there. To keep the words in order, an interruption waits until the cue before it has begun.
-- A speaker's next cue waits rather than cut their last to under a second. A cue that has no time at all gets a second.
+- If two of a speaker's cues would still overlap, the next waits rather than cut the last to under a second. A cue that has no time at all gets a second.
 - Reading speed counts the characters and spaces on a cue's lines. One speaker's fast cues are one passage if there's no gap between them.

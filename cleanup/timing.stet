@@ -1,6 +1,6 @@
 // Estimates when each word was said, from the cue that first showed it.
 
-import /speech { Cue, Millis, Word }
+import /speech { Cue, Millis, Speaker, Word }
 import ./overlap { TrimmedCue }
 
 pub data TimedWord { word: Word, start: Millis, end: Millis }
@@ -12,11 +12,12 @@ pub fn time_words(cues: [TrimmedCue]) -> List<TimedWord> {
   claim untimed(result) == cues.flat_map(cue => cue.words)
 
   bursts = gather_bursts(cues)
+  endings = find_endings(bursts)
   var words = List<TimedWord>()
   for at, burst in bursts {
     invariant untimed(words) == bursts[..at].flat_map(each => each.words)
 
-    words.append(spread(burst))
+    words.append(spread(burst, endings[at]))
   }
 
   words
@@ -24,8 +25,7 @@ pub fn time_words(cues: [TrimmedCue]) -> List<TimedWord> {
 
 pub spec fn untimed(words: [TimedWord]) -> [Word] { words.map(timed => timed.word) }
 
-// A burst is the new words that appeared at one moment. It lasts until they're no longer shown, or
-// until their speaker goes on.
+// A burst is the new words that appeared at one moment. It lasts until they're no longer shown.
 fn gather_bursts(cues: [TrimmedCue]) -> List<Cue> {
   claim result.flat_map(burst => burst.words) == cues.flat_map(cue => cue.words)
 
@@ -65,19 +65,40 @@ fn follow(edit burst: Cue, cue: TrimmedCue) -> Bool {
     return true
   }
 
-  if goes_on { burst.end = min(burst.end, cue.start) }
   false
 }
 
+// When a burst's words have all been said, and when its last word comes down.
+type Ending { said: Millis, shown: Millis }
+
+// Words are over once their speaker goes on, even if others spoke in between. If they kept all of
+// their cue's time, the speaker's next words would wait for them, and fall further behind each
+// time.
+fn find_endings(bursts: [Cue]) -> List<Ending> {
+  var endings = List<Ending>(), next_starts = Map<Speaker, Millis>()
+  for burst in reverse bursts {
+    ends = burst.words.map(word => match next_starts.get(word.speaker) {
+      some(next) if next > burst.start => min(next, burst.end)
+      else => burst.end
+    })
+
+    said = ends.min() else panic("a burst is never empty")
+    endings.push(Ending { said, shown: ends[ends.size - 1] })
+    for word in burst.words { next_starts[word.speaker] = burst.start }
+  }
+
+  endings.reversed()
+}
+
 // Shares a burst's time evenly among its words. Any silence at its end goes to the last.
-fn spread(burst: Cue) -> List<TimedWord> {
+fn spread(burst: Cue, ending: Ending) -> List<TimedWord> {
   claim untimed(result) == burst.words
 
   count = burst.words.size
-  spoken = (burst.end - burst.start).clamp(0, count * slowest_word)
+  spoken = (ending.said - burst.start).clamp(0, count * slowest_word)
   List.filled_by(count, i => TimedWord {
     word: burst.words[i],
     start: burst.start + spoken * i / count,
-    end: if i + 1 == count { burst.end } else { burst.start + spoken * (i + 1) / count },
+    end: if i + 1 == count { ending.shown } else { burst.start + spoken * (i + 1) / count },
   })
 }

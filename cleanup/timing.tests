@@ -20,6 +20,16 @@ test "words end when their speaker goes on, but not when another joins in" {
   expect times([cue(0, 800, "a b"), cue(400, 1200, "<v Bob>c")]) == "a:0-400 b:400-800 c:400-1200"
 }
 
+test "words end when their speaker goes on after someone else" {
+  cues = [cue(0, 3000, "a b"), cue(200, 3000, "<v Bob>c"), cue(400, 3000, "d")]
+  expect times(cues) == "a:0-200 b:200-400 c:200-3000 d:400-3000"
+}
+
+test "a shared cue has been said once anyone in it goes on, but its last word stays up" {
+  cues = [cue(0, 3000, "a<v Bob>c"), cue(400, 3000, "a b<v Bob>c")]
+  expect times(cues) == "a:0-200 c:200-3000 b:400-3000"
+}
+
 test "cues that grow from one start share the whole time" {
   expect times([cue(0, 300, "a"), cue(0, 900, "a b c")]) == "a:0-300 b:300-600 c:600-900"
 }
