@@ -116,3 +116,11 @@ test "a minute of two people talking at once doesn't delay what follows" {
   file.add("\n01:05.000 --> 01:08.000\n<v Chair>Next item.\n")
   expect clean(file, Options {}).turns.last()?.start_ms == 65_000
 }
+
+test "a direction mark at the start of each cue isn't part of the speech" {
+  opening = each("<v Ann>&lrm;", "&lrm;<v Ann>")
+  first = "00:00.000 --> 00:01.000\n{opening}we should ship"
+  second = "00:01.000 --> 00:02.000\n{opening}should ship today"
+  turns = clean("WEBVTT\n\n{first}\n\n{second}", Options {}).turns
+  expect turns.map(turn => turn.text.replace("\u{200e}", "")) == ["we should ship today"]
+}
