@@ -23,6 +23,7 @@ Reading
 - Angle brackets that aren't a known tag, as in `<inaudible>` or `x < 5`, are kept as words. So is one that another tag follows before it's closed, as in `a<b so <v Bob>`. But `<b and c>` is a formatting tag, as it is in a browser.
 - A time may have unpadded fields or a decimal comma. It needs three decimal digits, and hours that fit in 32 bits.
 - Any Unicode whitespace divides words. Each Chinese or Japanese character counts as a word. Other scripts without spaces, such as Thai, are only divided at whitespace.
+- Direction marks such as `&lrm;`, and spaces of no width, are written out with their word, but aren't compared or counted. One that touches no word is left out.
 
 Overlap
 - The longest match is dropped, and the spelling that came first is kept.

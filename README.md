@@ -60,10 +60,10 @@ A file is refused with a `*ReadError` that names the line if it isn't UTF-8 or W
 These are proved of `clean`, the function that Go calls, for any file and any valid options, whenever it returns. The proofs start at the cues that the reader gives it, and stop at the cues that it hands to the writer.
 - A word is dropped only if it's among a speaker's first words in a cue, those match their last words in their latest cue, and that cue adjoins under `MaxGap`.
 - The longest such match is always dropped, with two exceptions. If a cue begins with the end of the one before, speakers and all, the rest of it is new and is kept. And a single word is kept if it ended a sentence in a longer cue and comes back written differently. Which words end a sentence is only tested.
-- Matching ignores only the listed quotes and punctuation around a word, the shape of an apostrophe, and what Stet's `unicode.name_key` folds. That this folds just case and the encoding of accents is only tested.
+- Matching ignores only invisible marks, the listed quotes and punctuation around a word, the shape of an apostrophe, and what Stet's `unicode.name_key` folds. That this folds just case and the encoding of accents is only tested.
 - All remaining words appear once, in order, under their original speaker.
 - Every cue ends after it starts, the cues start in order, and nobody has two on screen at once.
-- Every cue keeps to `MaxLines` and `MaxLineLength`, except that a word longer than a line stands alone. A line's length is its spaces and each word's characters, as Stet's `unicode.grapheme_count` counts them.
+- Every cue keeps to `MaxLines` and `MaxLineLength`, except that a word longer than a line stands alone. A line's length is its spaces and each word's visible characters, as Stet's `unicode.grapheme_count` counts them.
 - A cue is in a listed passage exactly when it's over `MaxCharsPerSecond`, by the same count. The passages are in order, share no cue, and have their own cues' speaker, times and words.
 - There's one turn for each run of one speaker's cues, with its times and all of its words.
 - `DroppedWords` and `BackwardCues` are exact, and a file is refused only if the reader refuses it.
@@ -72,6 +72,7 @@ One part of the format is proved too: a time of under 2^32 hours reads back as i
 
 ## What's only tested
 - The rest of reading and writing WebVTT: which files are refused, the order of the cues, dividing text into words, and finding each word's speaker. Generated names and words are written and read back.
+- Which characters are invisible marks, such as `&lrm;`, and that they change nothing that can be seen.
 - The written file as a whole. Generated meetings vary the spellings, the speakers, the order of cues and the first four options. The written words are compared with a plain model, and the turns and fast passages with the written cues.
 - How near the times are to the original's, where lines and cues break, where one passage ends and the next begins, and a passage's `CharsPerSecond`.
 - That a call finishes without a panic, even on a damaged file.

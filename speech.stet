@@ -19,6 +19,8 @@ pub data Cue { start: Millis, end: Millis, words: List<Word> }
 pub fn split_words(speaker: Speaker, text: Str) -> List<Word> {
   var words = List<Word>()
   for run in unicode.words(text) {
+    if run.chars.all(is_invisible) { continue }
+
     for at, part in split_unspaced(run) {
       words.push(Word { speaker, text: part, is_attached: at > 0 })
     }
@@ -34,6 +36,11 @@ fn split_unspaced(run: Str) -> List<Str> {
   var parts = List<Str>(), start = 0, at = 0, has_unspaced = false, may_break = false
   for grapheme in unicode.graphemes(run) {
     (c, _) = grapheme.bytes.decode_char(0) else panic("a grapheme is never empty")
+    if is_invisible(c) {
+      at += grapheme.size
+      continue
+    }
+
     is_unspaced = unicode.script(c) is :han | :hiragana | :katakana
     if may_break and (has_unspaced or is_unspaced) and not clings_to_last(c) {
       parts.push(run[start..at])
@@ -54,8 +61,28 @@ fn clings_to_last(c: Char) -> Bool {
     | :modifier_letter
 }
 
+// What a person sees of a word. The rest is written out with it, but isn't compared or counted.
+pub fn visible(text: Str) -> Text {
+  if text.is_ascii() { return text }
+
+  var seen = ""
+  for c in text.chars {
+    if not is_invisible(c) { seen.push_char(c) }
+  }
+
+  seen
+}
+
+// These set the direction of text, as &lrm; and &rlm; do, or are spaces of no width. The joiners
+// U+200C and U+200D aren't among them, since they change how their neighbors look.
+fn is_invisible(c: Char) -> Bool {
+  c is '\u{200e}' | '\u{200f}' | '\u{61c}' | '\u{202a}'..='\u{202e}' | '\u{2066}'..='\u{2069}'
+    | '\u{200b}' | '\u{2060}' | '\u{feff}'
+}
+
 pub fn Word.ends_sentence(self) -> Bool {
-  var unquoted = unicode.split_suffix_where(@text, is_quote).0
+  text = visible(@text)
+  var unquoted = unicode.split_suffix_where(text, is_quote).0
   unquoted.next_back() is some(last) and is_stop(last)
 }
 
@@ -92,7 +119,7 @@ pub spec fn space_count(words: [Word]) -> Int {
 }
 
 // The number of characters that a person sees in a word.
-pub fn Word.width(self) -> Int { unicode.grapheme_count(@text) }
+pub fn Word.width(self) -> Int { unicode.grapheme_count(visible(@text)) }
 
 // What a word adds to the length of a line that already has one.
 pub fn Word.added_width(self) -> Int {

@@ -5,9 +5,32 @@ expect words_of("はい、Go言語 well-known 안녕").map(word => word.text).jo
 
 expect words_of("「データ」は-5度").map(word => word.text).join("|") == "「デー|タ」|は|-5|度"
 
-test "dividing text and joining it changes nothing but runs of whitespace" (a: Text, b: Text) {
+test "dividing text and joining it changes nothing but the blanks between words" (
+  a: Text,
+  b: Text,
+) {
   text = "{a}{each("", "会議")}{b}"
-  expect join_words(words_of(text)) == unicode.words(text).join(" ")
+  expect join_words(words_of(text))
+    == unicode.words(text).filter(run => not visible(run).is_empty()).join(" ")
+}
+
+test "only direction marks and spaces of no width are invisible" {
+  var codes = List<Text>()
+  for code in 0..=0x10ffff {
+    c = Char.of(u32(code)) else continue
+    if visible("a{c}b") != "a{c}b" {
+      expect visible("a{c}b") == "ab"
+      codes.push(code.hex(4))
+    }
+  }
+
+  expect codes.join(" ")
+    == "061c 200b 200e 200f 202a 202b 202c 202d 202e 2060 2066 2067 2068 2069 feff"
+}
+
+test "an invisible mark stays with its word, and is never a word itself" {
+  expect words_of("\u{200f}C++\u{200e} \u{200f} \u{200e}会\u{200e}議").map(word => word.text)
+    == ["\u{200f}C++\u{200e}", "\u{200e}会\u{200e}", "議"]
 }
 
 test "only these marks end a sentence" {

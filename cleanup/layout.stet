@@ -54,7 +54,7 @@ pub spec fn fits_line(line: [Word], line_length: Int) -> Bool {
 
 // This counts for itself, without `Word.width` or `Word.added_width`, so that it checks them too.
 pub spec fn line_width(line: [Word]) -> Int {
-  line.sum(word => unicode.grapheme_count(word.text)) + speech.space_count(line)
+  line.sum(word => unicode.grapheme_count(speech.visible(word.text))) + speech.space_count(line)
 }
 
 // Counts the words before the next pause or change of speaker.

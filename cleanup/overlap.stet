@@ -106,6 +106,8 @@ spec fn drops_all_overlap(cues: [Cue], at: Int, dropped: Map<Speaker, Size>, max
 
 // How many of a speaker's first words in a cue are overlap.
 spec fn repeated_count(cues: [Cue], at: Int, speaker: Speaker, max_gap: Int) -> Int {
+  opaque  // Most proofs only compare this count, and needn't show that its calls return.
+
   cue = cues.get(at) else return 0
   earlier = cues[..at].find_last_where(each => speaks(each, speaker)) else return 0
   allowed_gap = if earlier + 1 == at { max_gap } else { 0 }
@@ -137,7 +139,8 @@ spec fn matched_count(earlier: [Word], later: [Word]) -> Int {
   if size != 1 or earlier.size == 1 { return size }
 
   last = earlier[earlier.size - 1]
-  if last.ends_sentence() and last.text != later[0].text { 0 } else { 1 }
+  is_rewritten = speech.visible(last.text) != speech.visible(later[0].text)
+  if last.ends_sentence() and is_rewritten { 0 } else { 1 }
 }
 
 // Of the cues before `until`, `earlier` is the last that has any of the speaker's words.
@@ -252,7 +255,9 @@ fn overlap_size(earlier: [Word], later: [Word]) -> Size {
 // But a cue of just "Okay." and then "Okay, so" is a recognizer changing its punctuation.
 fn is_coincidence(earlier: [Word], first: Word) -> Bool {
   last = earlier[earlier.size - 1]
-  earlier.size > 1 and last.ends_sentence() and last.text != first.text
+  earlier.size > 1
+    and last.ends_sentence()
+    and speech.visible(last.text) != speech.visible(first.text)
 }
 
 fn without_first(words: [Word], dropped: Map<Speaker, Size>) -> List<Word> {

@@ -6,11 +6,11 @@ import /speech
 // What's compared of a word. Recognizers revise case and punctuation as a sentence grows, so those
 // don't count. Marks that change the meaning do, as in we're, -5, .5, 5% and C#.
 pub fn match_key(text: Str) -> Text {
-  // Once the marks around the word are gone and its case is folded, only the shape of an apostrophe
-  // changes. The claims about overlap call this function, so they rest on this one.
-  claim result == unicode.name_key(core_of(text)).replace("’", "'")
+  // Once what's invisible and the marks around the word are gone, only its case and the shape of an
+  // apostrophe change. The claims about overlap call this function, so they rest on this one.
+  claim result == unicode.name_key(core_of(speech.visible(text))).replace("’", "'")
 
-  unicode.name_key(bare_word(text)).replace("’", "'")
+  unicode.name_key(bare_word(speech.visible(text))).replace("’", "'")
 }
 
 fn bare_word(text: Str) -> Str {

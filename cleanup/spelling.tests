@@ -49,8 +49,8 @@ test "spellings match exactly when they're the same word" {
   }
 }
 
-test "no character inside a word is ignored" (c: Char) {
-  expect match_key("a{c}b") != match_key("ab")
+test "no character inside a word is ignored, unless it's invisible" (c: Char) {
+  expect (match_key("a{c}b") == match_key("ab")) == speech.visible("{c}").is_empty()
 }
 
 test "in any script, only punctuation is ignored at the edge of a word" {
