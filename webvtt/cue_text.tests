@@ -35,3 +35,7 @@ test "a bracket that's never closed doesn't swallow words, or the next speaker's
   expect heard("<v Ann>u<v so</v> x") == "Ann:u<v Ann:so :x"
   expect heard("j <i means <inaudible> ok") == ":j :<i :means :<inaudible> :ok"
 }
+
+test "speech between a less-than sign and a later greater-than sign is kept" {
+  expect heard("if a<b and c>d stop") == ":if :a<b :and :c>d :stop"
+}
