@@ -39,3 +39,21 @@ test "a bracket that's never closed doesn't swallow words, or the next speaker's
 test "speech between a less-than sign and a later greater-than sign is kept" {
   expect heard("if a<b and c>d stop") == ":if :a<b :and :c>d :stop"
 }
+
+table Spoken | text: Str {
+  word       | "think"
+  number     | "5"
+  sign       | "="
+  stop       | "so."
+  dash       | "-"
+}
+
+test "words in brackets are kept, whichever formatting tag they begin like" (
+  first: Spoken,
+  second: Spoken,
+  rest: List<Spoken>,
+) {
+  name = each("b", "c", "i", "u", "br", "rt", "ruby", "lang", "font", "/b", "b.So")
+  text = "x<{name} {([first, second] + rest).map(word => word.text).join(" ")}>y"
+  expect speech.join_words(parse(text)) == text
+}
