@@ -20,7 +20,7 @@ Reading
 - Cues are taken in order of their start times, and ties in the file's order.
 - Names have to match exactly, apart from whitespace. Text outside a voice tag belongs to one unnamed speaker, and never to whoever spoke in the cue before.
 - Styles, regions, notes, cue names and settings, formatting tags and timestamps inside a cue aren't carried over.
-- Angle brackets that aren't a known tag, as in `<inaudible>` or `x < 5`, are kept as words. So is one that another tag follows before it's closed, as in `a<b so <v Bob>`. But `<b and c>` is a formatting tag, as it is in a browser.
+- Angle brackets that aren't a known tag, as in `<inaudible>` or `x < 5`, are kept as words. So is one that another tag follows before it's closed, as in `a<b so <v Bob>`. So is a formatting tag that holds words, as in `a<b and c>d`, unless they're a language or begin like `color=red`. But `<v and w>` is a voice tag.
 - A time may have unpadded fields or a decimal comma. It needs three decimal digits, and hours that fit in 32 bits.
 - Any Unicode whitespace divides words. Each Chinese or Japanese character counts as a word. Other scripts without spaces, such as Thai, are only divided at whitespace.
 - Direction marks such as `&lrm;`, and spaces of no width, are written out with their word, but aren't compared or counted. One that touches no word is left out.

@@ -69,11 +69,25 @@ fn parse_tag(inside: Str) -> Tag? {
   // Only a speaker's name may hold a "<". Otherwise this is speech, as in "j <i or <inaudible>".
   if name != "v" and inside.has('<') { return none }
 
+  if name == "v" { return :voice(voice_name(inside)) }
+  if name == "/v" { return :voice_end }
+  if holds_speech(name, inside) { return none }
+
   match name.trim_prefix("/") {
-    "v" => if name == "v" { :voice(voice_name(inside)) } else { :voice_end }
     "br" | "br/" | "rt" => :separator
     "b" | "c" | "i" | "u" | "font" | "lang" | "ruby" => :decoration
     else => none
+  }
+}
+
+// In WebVTT, nothing follows a formatting tag's name but a language. Sources also write HTML's
+// attributes and "<br />". Anything else was said, as in "a<b and c>d".
+fn holds_speech(name: Str, inside: Str) -> Bool {
+  match inside.words_n(3) {
+    [_, "/"] => false
+    [_, _] if name == "lang" => false
+    [_, first, ..] => not (first[0].is_letter() and first.has('='))
+    else => false
   }
 }
 

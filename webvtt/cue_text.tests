@@ -16,6 +16,7 @@ test "a name leaves out classes and extra spaces, and has its escapes decoded" {
 test "other tags are removed without dividing a word" {
   expect heard("un<b>believ</b>able<00:00:01.500><c.red> news</c>") == ":unbelievable :news"
   expect heard("<lang fr>oui</lang><br>yes") == ":oui :yes"
+  expect heard(`<font color="red" size=2>a</font ><br />b<i class=x>c</i>`) == ":a :bc"
   expect heard("<ruby>WWW<rt>web</rt></ruby>") == ":WWW :web"
 }
 
@@ -38,6 +39,7 @@ test "a bracket that's never closed doesn't swallow words, or the next speaker's
 
 test "speech between a less-than sign and a later greater-than sign is kept" {
   expect heard("if a<b and c>d stop") == ":if :a<b :and :c>d :stop"
+  expect heard("<i see>") == ":<i :see>"
 }
 
 table Spoken | text: Str {
