@@ -62,3 +62,8 @@ test "words are never skipped in silence" {
   latin_1.push(0xe9)
   expect parse(latin_1) fails ReadError { line: 5, fault: :not_utf8 }
 }
+
+test "a cue's number isn't speech, even if only a line of spaces comes before it" {
+  file = "WEBVTT\n\n1\n00:00.000 --> 00:01.000\nthe price is\n \n2\n00:01.000 --> 00:02.000\nfair"
+  expect outline(file) == ["0-1000 the price is", "1000-2000 fair"]
+}
