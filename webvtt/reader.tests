@@ -67,3 +67,36 @@ test "a cue's number isn't speech, even if only a line of spaces comes before it
   file = "WEBVTT\n\n1\n00:00.000 --> 00:01.000\nthe price is\n \n2\n00:01.000 --> 00:02.000\nfair"
   expect outline(file) == ["0-1000 the price is", "1000-2000 fair"]
 }
+
+table Divider | text: Str {
+  empty       | "\n"
+  space       | " \n"
+  tab         | "\t\n"
+  several     | " \n\n  \n"
+}
+
+table CueName | text: Str {
+  unnamed     | ""
+  number      | "12\n"
+  id          | "3f2a/12-0\n"
+  words       | "the end\n"
+}
+
+table Body     | text: Str | words: Str {
+  plain        | "a"       | "a"
+  digits       | "a\n5"    | "a 5"
+  begins_blank | " \n5"    | "5"
+  ends_blank   | "a\n "    | "a"
+  has_blank    | "a\n \nb" | "a b"
+}
+
+test "the words are the same however the cues are divided and named" (
+  cues: List<(Divider, CueName, Body)>,
+) {
+  blocks = cues.map(((divider, name, body)) => {
+    "{divider.text}{name.text}00:01.000 --> 00:02.000\n{body.text}\n"
+  })
+
+  expect outline("WEBVTT\n{blocks.join("")}")
+    == cues.map(((_, _, body)) => "1000-2000 {body.words}")
+}
