@@ -5,7 +5,6 @@
 - **Is one word enough to be overlap?** We say yes, since a cue that grows word by word begins that way. But someone who really says "very" and "very good" in adjoining cues loses a "very", because the file looks the same.
 - **Does the reader's player show voice tags?** Names are written only as `<v Name>`, which a browser doesn't display by itself. Putting them in the text would add words that nobody said.
 - **Should a word that's longer than a line be cut?** We keep it whole, on a line of its own that's over the limit.
-- **Should a line of spaces end a cue?** We say no, as WebVTT does, since a cue's text may begin with one. But if a file has such lines between its cues, the next cue's number is read as a word, and the overlap after it is kept.
 
 ## Rules that must always hold
 1. A word is dropped only when it repeats the end of the same speaker's adjoining cue.
@@ -18,6 +17,7 @@
 ## Other rules
 Reading
 - Cues are taken in order of their start times, and ties in the file's order.
+- A line of spaces doesn't end a cue. But if one comes after a cue's words, with just one more line before the next cue's times, that line is the next cue's name.
 - Names have to match exactly, apart from whitespace. Text outside a voice tag belongs to one unnamed speaker, and never to whoever spoke in the cue before.
 - Styles, regions, notes, cue names and settings, formatting tags and timestamps inside a cue aren't carried over.
 - Angle brackets that aren't a known tag, as in `<inaudible>` or `x < 5`, are kept as words. So is one that another tag follows before it's closed, as in `a<b so <v Bob>`. So is a formatting tag that holds words, as in `a<b and c>d`, unless they're a language or begin like `color=red`. But `<v and w>` is a voice tag.

@@ -58,7 +58,14 @@ fn cue_blocks(lines: [Str]) -> List<CueBlock> {
     if is_timing(line) {
       (start, end) = parse_timing(line) else fail ReadError { line: at + 1, fault: :bad_timing }
       next = block_end(lines, at)
-      blocks.push(CueBlock { start, end, lines: lines[at + 1..next] })
+      text = lines[at + 1..next]
+      touches_next_cue = lines.get(next) is some(below) and is_timing(below)
+      blocks.push(CueBlock {
+        start,
+        end,
+        lines: if touches_next_cue { without_name(text) } else { text },
+      })
+
       at = next
     } else if begins(line, "NOTE") or line.trim() is ("STYLE" | "REGION") {
       at = block_end(lines, at)
@@ -82,6 +89,14 @@ fn block_end(lines: [Str], first: Size) -> Size {
 
   rest = lines[first + 1..]
   first + 1 + (rest.find_where(line => line.is_empty() or is_timing(line)) else rest.size)
+}
+
+// A line of spaces doesn't end a block. But if one stands between a cue's words and the line above
+// the next cue's times, it was meant to, and that line is the next cue's name.
+fn without_name(text: [Str]) -> [Str] {
+  [.., divider, _] = text else return text
+  above = text[..text.size - 2]
+  if divider.is_blank() and above.any(line => not line.is_blank()) { above } else { text }
 }
 
 fn begins(line: Str, keyword: Str) -> Bool { line.words().first() == keyword }

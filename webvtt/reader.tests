@@ -39,6 +39,12 @@ test "a line of spaces doesn't end a cue" {
   expect outline("WEBVTT\n00:01.000 --> 00:02.000\n \nhello") == ["1000-2000 hello"]
 }
 
+test "a cue's last line is speech when nothing divides it from the next cue's times" {
+  (text, words) = each((" \n5", "5"), ("a\n5", "a 5"), ("a\n \nb\n5", "a b 5"))
+  expect outline("WEBVTT\n00:01.000 --> 00:02.000\n{text}\n00:02.000 --> 00:03.000")
+    == ["1000-2000 {words}", "2000-3000 "]
+}
+
 test "cues are put in order of their starts, and ties stay as written" {
   file = "WEBVTT\n\n00:02.000 --> 00:09.000\nb\n\n00:02.000 --> 00:01.000\nc\n\n00:01.000 --> 00:02.000\na"
   expect outline(file) == ["1000-2000 a", "2000-9000 b", "2000-1000 c"]
