@@ -1,10 +1,16 @@
 # Notes
 
 ## Open questions
-- **When does a cue adjoin?** We take it to be the speaker's latest cue, if that ended at most half a second before (`MaxGap`). If another cue came in between, the two have to touch or overlap in time. So a source that restates someone's words after an interruption, or moves them below it, keeps those repeats. That seemed safer than losing the second answer in "Yes." "Sure?" "Yes."
-- **Is one word enough to be overlap?** We say yes, since a cue that grows word by word begins that way. But someone who really says "very" and "very good" in adjoining cues loses a "very", because the file looks the same.
+- **When does a cue adjoin?** We take it to be the speaker's latest cue, if that ended at most half a second before (`MaxGap`). If another cue came in between, the two have to touch or overlap in time. So a source that restates someone's words after an interruption, or moves them below it, keeps those repeats. That seemed safer than losing the second answer in "Yes." "Sure?" "Yes." It also means that two people who roll at once keep their repeats if there's even a millisecond between one's cues, as does a source that sends each of three lines as a cue of its own.
+- **Is it overlap if someone's new words come above it?** We say yes, since a source may give each speaker a fixed line. But "Ann: Yes." and then "Bob: Sure? Ann: Yes." looks the same, and loses the second answer.
+- **Is one word enough to be overlap?** We say yes, since a cue that grows word by word begins that way. But someone who really says "very" and "very good" in adjoining cues loses a "very", because the file looks the same. So "tell us" and "US sales rose" loses "US", and one Chinese character is enough too. Asking for two words would keep those, and repeat the first word of each growing cue.
+- **Should a revised cue replace what it revises?** We say no, since only a repeat may be dropped. So "we should meat" and "we should meet" are both kept, and a "?" that's added to a repeated word is lost.
+- **Must the words of people who talk at once stay in one order?** We say yes. So if their cues alternate word by word, each word is a brief cue and a turn of its own. And an interruption of a 30-second cue can be shown 25 seconds late. Keeping only each person's own order would be steadier.
+- **Should there be a limit on how late a cue is shown?** There's none, since catching up would mean cues too brief to see. A minute of two people talking at once ends 30 to 60 seconds late, with no warning, if their cues have no length, if one person's cues share a start with another's between them, or if the limits are as tight as one line of 16 characters.
+- **Does the source name speakers only by voice tags, in every cue?** We assume so. "Ann: hello" is read as speech, and a cue with no tag doesn't continue the speaker before. Either can keep the overlap from being found.
 - **Does the reader's player show voice tags?** Names are written only as `<v Name>`, which a browser doesn't display by itself. Putting them in the text would add words that nobody said.
 - **Should a word that's longer than a line be cut?** We keep it whole, on a line of its own that's over the limit.
+- **Should more kinds of damaged file be refused?** These are read much as a browser would read them. If two files are joined with no empty line, the second "WEBVTT" is a word. A first cue with a broken arrow and no empty line above it is skipped as part of the header. Unescaped speech such as `u<v and w>x` names a speaker.
 
 ## Rules that must always hold
 1. A word is dropped only when it repeats the end of the same speaker's adjoining cue.
@@ -21,6 +27,7 @@ Reading
 - Names have to match exactly, apart from whitespace. Text outside a voice tag belongs to one unnamed speaker, and never to whoever spoke in the cue before.
 - Styles, regions, notes, cue names and settings, formatting tags and timestamps inside a cue aren't carried over.
 - Angle brackets that aren't a known tag, as in `<inaudible>` or `x < 5`, are kept as words. So is one that another tag follows before it's closed, as in `a<b so <v Bob>`. So is a formatting tag that holds words, as in `a<b and c>d`, unless they're a language or begin like `color=red`. But `<v and w>` is a voice tag.
+- Escapes are read as in HTML, so an unescaped `&copy=2` in a link becomes `©=2`. A ruby reading is kept as words after its text.
 - A time may have unpadded fields or a decimal comma. It needs three decimal digits, and hours that fit in 32 bits.
 - Any Unicode whitespace divides words. Each Chinese or Japanese character counts as a word. Other scripts without spaces, such as Thai, are only divided at whitespace.
 - Direction marks such as `&lrm;`, and spaces of no width, are written out with their word, but aren't compared or counted. One that touches no word is left out.

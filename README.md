@@ -74,7 +74,9 @@ One part of the format is proved too: a time of under 2^32 hours reads back as i
 - The rest of reading and writing WebVTT: which files are refused, the order of the cues, dividing text into words, and finding each word's speaker. Generated names and words are written and read back.
 - Which characters are invisible marks, such as `&lrm;`, and that they change nothing that can be seen.
 - The written file as a whole. Generated meetings vary the spellings, the speakers, the order of cues and the first four options. The written words are compared with a plain model, and the turns and fast passages with the written cues.
-- How near the times are to the original's, where lines and cues break, where one passage ends and the next begins, and a passage's `CharsPerSecond`.
+- That a conversation comes back exactly from cues that scroll over it, even if people repeat themselves.
+- How near the times are to the original's, even when people talk at once.
+- Where lines and cues break, where one passage ends and the next begins, and a passage's `CharsPerSecond`.
 - That a call finishes without a panic, even on a damaged file.
 - The Go package and its command, including concurrent calls and very large files.
 
@@ -84,5 +86,5 @@ Options, and any index or sum that the compiler couldn't prove safe, are checked
 - captions.stet is the interface, and speech.stet has the words and cues that the steps share.
 - webvtt/ reads and writes the format.
 - cleanup/ has the steps, in this order: overlap (with seam and spelling), timing, layout, schedule and pace.
-- tests/ compares whole files with plain models.
+- tests/ compares whole files with plain models and known answers.
 - go/ has the Go package and the command. test/hosts.sh runs their tests.
