@@ -134,6 +134,8 @@ fn line_size(words: [Word], line_length: Int) -> Size {
 
   var width = words[0].width()
   for at in 1..words.size {
+    invariant width == line_width(words[..at]) and (at == 1 or width <= line_length)
+
     width += words[at].added_width()
     if width > line_length { return at }
   }

@@ -197,6 +197,7 @@ fn count_overlaps(
 
     if latest.get(speaker) is some(last) and adjoins(cues, last.cue, at, max_gap) {
       count = overlap_size(last.words, words)
+      prove repeats_end(cues, last.cue, at, speaker, count, max_gap)
       if count > 0 { dropped[speaker] = count }
     }
   }
