@@ -90,12 +90,17 @@ spec fn repeats_end(
 ) -> Bool {
   at < cues.size
     and is_latest(cues, earlier, at, speaker)
-    and cues[at].start - cues[earlier].end <= (if earlier + 1 == at { max_gap } else { 0 })
+    and cues[at].start - cues[earlier].end <= allowed_gap(earlier, at, max_gap)
     and seam.overlaps(
       said_by(cues[earlier].words, speaker).map(word => spelling.match_key(word.text)),
       said_by(cues[at].words, speaker).map(word => spelling.match_key(word.text)),
       count,
     )
+}
+
+// How far apart two of a speaker's cues may be, and still adjoin.
+spec fn allowed_gap(earlier: Int, later: Int, max_gap: Int) -> Int {
+  if earlier + 1 == later { max_gap } else { min(max_gap, 100) }
 }
 
 spec fn drops_all_overlap(cues: [Cue], at: Int, dropped: Map<Speaker, Size>, max_gap: Int) -> Bool {
@@ -110,8 +115,7 @@ spec fn repeated_count(cues: [Cue], at: Int, speaker: Speaker, max_gap: Int) -> 
 
   cue = cues.get(at) else return 0
   earlier = cues[..at].find_last_where(each => speaks(each, speaker)) else return 0
-  allowed_gap = if earlier + 1 == at { max_gap } else { 0 }
-  if cue.start > cues[earlier].end + allowed_gap { return 0 }
+  if cue.start > cues[earlier].end + allowed_gap(earlier, at, max_gap) { return 0 }
 
   repeatable = cue.words[..repeatable_count(cues, at)]
   matched_count(said_by(cues[earlier].words, speaker), said_by(repeatable, speaker))

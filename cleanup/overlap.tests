@@ -53,11 +53,11 @@ test "cues adjoin across a gap up to the limit" {
   expect kept([cue(0, 1000, "hello"), cue(1501, 2000, "hello")]) == "hello|hello"
 }
 
-test "cues adjoin across another cue only if they touch" {
+test "cues adjoin across another cue only if they all but touch" {
   between = cue(900, 1000, each("<v Bob>sure?", ""))
   first = cue(0, 1000, "<v Ann>yes")
-  expect kept([first, between, cue(1000, 2000, "<v Ann>yes I am")]).ends_with("|I am")
-  expect kept([first, between, cue(1001, 2000, "<v Ann>yes I am")]).ends_with("|yes I am")
+  expect kept([first, between, cue(each(1000, 1100), 2000, "<v Ann>yes I am")]).ends_with("|I am")
+  expect kept([first, between, cue(1101, 2000, "<v Ann>yes I am")]).ends_with("|yes I am")
 }
 
 test "only a speaker's latest cue is matched, even while an older one is on screen" {

@@ -29,7 +29,7 @@ pub data Source { start: Int, end: Int, words: List<Said> }
 // One meeting has few voices, words and times, so that repeats, ties and gaps at the limit are
 // common. Its drafts pick from its own voices and tokens, which needn't all differ.
 pub data Meeting { voices: [Voice; 3], tokens: [Token; 3], drafts: List<Draft> }
-pub data Draft { delay: Delay, is_late: Bool, length: Tick, words: List<(Pick, Pick)> }
+pub data Draft { delay: Delay, lag: Tick, length: Tick, words: List<(Pick, Pick)> }
 pub type Pick = Int where 0 <= it <= 2
 pub type Tick = Int where 0 <= it <= 4
 pub type Delay = Int where -2 <= it <= 4
@@ -39,7 +39,7 @@ pub fn Meeting.sources(self) -> List<Source> {
   var sources = List<Source>(), beat = 2000
   for draft in @drafts {
     beat = max(beat + draft.delay * 250, 500)
-    start = beat + if draft.is_late { 1 } else { 0 }
+    start = beat + [0, 0, 1, 100, 101][draft.lag]
     sources.push(Source { start, end: beat + (draft.length - 1) * 500, words: @words_of(draft) })
   }
 

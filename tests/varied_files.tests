@@ -9,14 +9,15 @@ import ./meetings {
 }
 
 type Small = Int where 1 <= it <= 14
-data Settings { width: Small, height: Tick, speed: Small, gap: Tick }
+type Gap = Int where 0 <= it <= 7
+data Settings { width: Small, height: Tick, speed: Small, gap: Gap }
 
 fn options_of(settings: Settings) -> Options {
   Options {
     max_line_length: settings.width,
     max_lines: 1 + settings.height,
     max_chars_per_second: settings.speed,
-    max_gap_ms: settings.gap * 250,
+    max_gap_ms: [0, 1, 99, 100, 250, 500, 750, 1000][settings.gap],
   }
 }
 
@@ -34,7 +35,7 @@ fn model_repeatable(sources: [Source], at: Size) -> [Said] {
 fn model_overlap(sources: [Source], at: Size, voice: Voice, max_gap: Int) -> Int {
   earlier = sources[..at].find_last_where(source => source.words.any(said => said.voice == voice))
     else return 0
-  allowed_gap = if earlier == at - 1 { max_gap } else { 0 }
+  allowed_gap = if earlier == at - 1 { max_gap } else { min(max_gap, 100) }
   if sources[at].start > sources[earlier].end + allowed_gap { return 0 }
 
   before = sources[earlier].words.filter(said => said.voice == voice).map(said => said.token)
@@ -176,8 +177,8 @@ test "every pair of spellings meets at a seam" {
   (last, first) = (each(Token.all), each(Token.all))
   lead: List<(Pick, Pick)> = each([], [(0, 0)])
   drafts: List<Draft> = [
-    Draft { delay: 0, is_late: false, length: 3, words: lead + [(0, 1)] },
-    Draft { delay: 4, is_late: false, length: 3, words: [(0, 2), (0, 1)] },
+    Draft { delay: 0, lag: 0, length: 3, words: lead + [(0, 1)] },
+    Draft { delay: 4, lag: 0, length: 3, words: [(0, 2), (0, 1)] },
   ]
   meeting = Meeting { voices: [Voice.ann; 3], tokens: [:bb, last, first], drafts }
   check_meeting(meeting.sources(), Options {})

@@ -50,7 +50,7 @@ fn model_repeatable(sources: [Source], at: Size) -> [Said] {
 fn model_overlap(sources: [Source], at: Size, name: Str) -> Int {
   earlier =
     sources[..at].find_last_where(source => source.words.any(said => said.0 == name)) else return 0
-  allowed_gap = if earlier == at - 1 { 500 } else { 0 }
+  allowed_gap = if earlier == at - 1 { 500 } else { 100 }
   if sources[at].start > sources[earlier].end + allowed_gap { return 0 }
 
   before = sources[earlier].words.filter(said => said.0 == name)
@@ -144,6 +144,27 @@ test "a conversation comes back exactly even if people repeat themselves" (
     start: i * 300,
     end: (i + 1 + linger) * 300,
     words: script[max(0, i * step - 1 - shared_words)..min(script.size, (i + 1) * step)],
+  })
+
+  expect words_in(captions.clean(file_of(sources), Options {}).vtt) == script
+}
+
+type Flicker = Int where 0 <= it <= 100
+
+// Each person has cues of their own, which come down a moment before their next goes up.
+test "a conversation comes back exactly when people roll at once" (
+  remarks: List<(Voice, Flicker)>,
+  window: Tick,
+) {
+  script: List<Said> = List.filled_by(remarks.size, i => ("{remarks[i].0.name}", "word{i}"))
+  sources = List.filled_by(script.size, i => {
+    (voice, flicker) = remarks[i]
+    others = remarks[i + 1..].find_where(remark => remark.0 == voice) else 0
+    Source {
+      start: i * 300,
+      end: (i + 1 + others) * 300 - flicker,
+      words: script[..i + 1].filter(said => said.0 == voice.name).last_items(2 + window),
+    }
   })
 
   expect words_in(captions.clean(file_of(sources), Options {}).vtt) == script
