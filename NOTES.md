@@ -1,7 +1,6 @@
 # Notes
 
 ## Open questions
-- **When does a cue adjoin?** We take it to be the speaker's latest cue, if that ended at most half a second before (`MaxGap`). If another cue came in between, the two have to touch or overlap in time. So a source that restates someone's words after an interruption, or moves them below it, keeps those repeats. That seemed safer than losing the second answer in "Yes." "Sure?" "Yes." It also means that two people who roll at once keep their repeats if there's even a millisecond between one's cues, as does a source that sends each of three lines as a cue of its own.
 - **Is it overlap if someone's new words come above it?** We say yes, since a source may give each speaker a fixed line. But "Ann: Yes." and then "Bob: Sure? Ann: Yes." looks the same, and loses the second answer.
 - **Is one word enough to be overlap?** We say yes, since a cue that grows word by word begins that way. But someone who really says "very" and "very good" in adjoining cues loses a "very", because the file looks the same. So "tell us" and "US sales rose" loses "US", and one Chinese character is enough too. Asking for two words would keep those, and repeat the first word of each growing cue.
 - **Should a revised cue replace what it revises?** We say no, since only a repeat may be dropped. So "we should meat" and "we should meet" are both kept, and a "?" that's added to a repeated word is lost.
@@ -33,6 +32,7 @@ Reading
 - Direction marks such as `&lrm;`, and spaces of no width, are written out with their word, but aren't compared or counted. One that touches no word is left out.
 
 Overlap
+- A cue adjoins its speaker's latest cue if that ended at most `MaxGap` before. If somebody else's cue came in between, the gap may be at most 100 ms, or `MaxGap` if that's less. So the second answer in "Yes." "Sure?" "Yes." is kept if it starts later than that, and so are words that a source restates after a longer interruption.
 - The longest match is dropped, and the spelling that came first is kept.
 - A cue that begins with the end of the one before, speakers and all, has scrolled, and the rest of it is new. So "Ann: Yes. Bob: Sure?" and then "Bob: Sure? Ann: Yes." keeps both answers. In any other cue, each speaker is matched separately.
 - A match ignores case, how an accent is encoded, whether an apostrophe is curly, double quotes around a word, `¿` or `¡` before it, and sentence punctuation after it. Other marks count, as in `we're`, `-5`, `.5` and `5%`.

@@ -47,7 +47,7 @@ for _, passage := range result.FastPassages {
 | `MaxLineLength` | 42 | Characters in a line |
 | `MaxLines` | 2 | Lines in a cue |
 | `MaxCharsPerSecond` | 20 | A faster cue is listed |
-| `MaxGap` | 500 ms | Cues that are further apart don't adjoin |
+| `MaxGap` | 500 ms | Cues that are further apart don't adjoin. With somebody else's cue between them, the limit is at most 100 ms |
 | `MaxMemory` | no limit | Bytes that one call may use. Set it if people upload the files |
 
 The result also has the `Turns`, a count of `DroppedWords`, and a count of `BackwardCues`, which ended before they started. Their words are kept, at a guessed time.
@@ -58,7 +58,7 @@ A file is refused with a `*ReadError` that names the line if it isn't UTF-8 or W
 
 ## What's proved
 These are proved of `clean`, the function that Go calls, for any file and any valid options, whenever it returns. The proofs start at the cues that the reader gives it, and stop at the cues that it hands to the writer.
-- A word is dropped only if it's among a speaker's first words in a cue, those match their last words in their latest cue, and that cue adjoins under `MaxGap`.
+- A word is dropped only if it's among a speaker's first words in a cue, those match their last words in their latest cue, and that cue adjoins: the gap is within `MaxGap`, and within 100 ms if somebody else's cue came in between.
 - The longest such match is always dropped, with two exceptions. If a cue begins with the end of the one before, speakers and all, the rest of it is new and is kept. And a single word is kept if it ended a sentence in a longer cue and comes back written differently. Which words end a sentence is only tested.
 - Matching ignores only invisible marks, the listed quotes and punctuation around a word, the shape of an apostrophe, and what Stet's `unicode.name_key` folds. That this folds just case and the encoding of accents is only tested.
 - All remaining words appear once, in order, under their original speaker.
@@ -74,7 +74,7 @@ One part of the format is proved too: a time of under 2^32 hours reads back as i
 - The rest of reading and writing WebVTT: which files are refused, the order of the cues, dividing text into words, and finding each word's speaker. Generated names and words are written and read back.
 - Which characters are invisible marks, such as `&lrm;`, and that they change nothing that can be seen.
 - The written file as a whole. Generated meetings vary the spellings, the speakers, the order of cues and the first four options. The written words are compared with a plain model, and the turns and fast passages with the written cues.
-- That a conversation comes back exactly from cues that scroll over it, even if people repeat themselves.
+- That a conversation comes back exactly from cues that scroll over it, even if people repeat themselves or roll at once.
 - How near the times are to the original's, even when people talk at once.
 - Where lines and cues break, where one passage ends and the next begins, and a passage's `CharsPerSecond`.
 - That a call finishes without a panic, even on a damaged file.

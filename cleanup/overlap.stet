@@ -234,11 +234,13 @@ fn repeatable_size(cues: [Cue], at: Size) -> Size {
 
 fn voiced_key(word: Word) -> (Speaker, Text) { (word.speaker, spelling.match_key(word.text)) }
 
-// If another cue came in between, the speaker's words must never have left the screen. Otherwise
-// the second answer in a quick "Yes." "Sure?" "Yes." would be taken for overlap.
+// If another cue came in between, the speaker's words may only have flickered off the screen.
+// Otherwise the second answer in a quick "Yes." "Sure?" "Yes." would be taken for overlap.
+const longest_flicker: Millis = 100
+
 fn adjoins(cues: [Cue], earlier: Size, later: Size, max_gap: Millis) -> Bool {
   gap = cues[later].start - cues[earlier].end
-  if later - earlier == 1 { gap <= max_gap } else { gap <= 0 }
+  if later - earlier == 1 { gap <= max_gap } else { gap <= min(max_gap, longest_flicker) }
 }
 
 fn overlap_size(earlier: [Word], later: [Word]) -> Size {
