@@ -1,6 +1,7 @@
 // Whole files in which people talk at once or a cue is empty, and what each has to give.
 
 import /captions { Cleaned, Options }
+import /webvtt/reader
 import ./meetings { stamp }
 
 // A cue's start, end and text.
@@ -13,6 +14,12 @@ fn clean(blocks: [Block], options: Options = Options {}) -> Cleaned {
 
 fn transcript(cleaned: Cleaned) -> Text {
   cleaned.turns.map(turn => "{turn.speaker}: {turn.text}").join(" | ")
+}
+
+fn written(cleaned: Cleaned) -> List<Block> {
+  reader.parse(cleaned.vtt).map(cue => {
+    (cue.start, cue.end, "<v {cue.words[0].speaker}>{cue.words.map(word => word.text).join(" ")}")
+  })
 }
 
 fn interrupted_at(end: Int) -> List<Block> {
@@ -40,4 +47,25 @@ test "an answer that's given again after a quick question is kept" {
   cleaned = clean([(0, 500, "<v Ann>Yes."), (500, 800, "<v Bob>Sure?"), (800, 1300, "<v Ann>Yes.")])
   expect transcript(cleaned) == "Ann: Yes. | Bob: Sure? | Ann: Yes."
   expect cleaned.dropped_words == 0
+}
+
+test "an empty cue doesn't keep the repeats around it" {
+  cleaned = clean([
+    (0, 2000, "<v Ann>we should ship"),
+    (2000, 2300, ""),
+    (2300, 4000, "<v Ann>we should ship on Friday"),
+  ])
+  expect written(cleaned) == [(0, 4000, "<v Ann>we should ship on Friday")]
+  expect cleaned.dropped_words == 3
+}
+
+test "an empty cue doesn't hide that the next has scrolled" {
+  cleaned = clean([
+    (0, 2000, "<v Ann>Yes.</v>\n<v Bob>Sure?</v>"),
+    (2000, 2000, ""),
+    (2000, 4000, "<v Bob>Sure?</v>\n<v Ann>Yes.</v>"),
+  ])
+  expect written(cleaned)
+    == [(0, 1000, "<v Ann>Yes."), (1000, 2000, "<v Bob>Sure?"), (2000, 4000, "<v Ann>Yes.")]
+  expect cleaned.dropped_words == 1
 }
