@@ -54,7 +54,7 @@ export fn clean(file: [u8], options: Options) -> Cleaned fails ReadError {
   // - Reading and writing WebVTT's text are only tested.
   claim if succeeds and reader.parse(file) returns cues {
     any captions: List<Caption> {
-      keep_the_rules(captions, cues, options)
+      keep_the_rules(captions, spoken(cues), options)
         and result.vtt == writer.write(captions)
         and are_turns_of(result.turns, captions)
         and pace.lists_just_the_fast(result.fast_passages, captions, options.max_chars_per_second)
@@ -64,7 +64,7 @@ export fn clean(file: [u8], options: Options) -> Cleaned fails ReadError {
 
   // Every word that was read is either kept or counted as dropped.
   claim if succeeds and reader.parse(file) returns cues {
-    overlap.kept_words(cues, options.max_gap_ms).size + result.dropped_words
+    overlap.kept_words(spoken(cues), options.max_gap_ms).size + result.dropped_words
       == cues.sum(cue => cue.words.size)
   }
 
@@ -87,6 +87,9 @@ export fn clean(file: [u8], options: Options) -> Cleaned fails ReadError {
     backward_cues: cues.count(cue => cue.end < cue.start),
   }
 }
+
+// The rules pass over a cue with no words, as if it weren't in the file.
+spec fn spoken(cues: [Cue]) -> [Cue] { cues.filter(cue => cue.words.size > 0) }
 
 // Rules 1 to 5 of NOTES.md, under the caller's options.
 spec fn keep_the_rules(captions: [Caption], cues: [Cue], options: Options) -> Bool {

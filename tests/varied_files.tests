@@ -49,7 +49,7 @@ fn model_overlap(sources: [Source], at: Size, voice: Voice, max_gap: Int) -> Int
 }
 
 fn model_words(unsorted: [Source], max_gap: Int) -> List<Said> {
-  sources = unsorted.sorted_by(source => source.start)
+  sources = unsorted.filter(source => not source.words.is_empty()).sorted_by(source => source.start)
   var kept = List<Said>()
   for at, source in sources {
     for i, said in source.words {

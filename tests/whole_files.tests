@@ -60,7 +60,8 @@ fn model_overlap(sources: [Source], at: Size, name: Str) -> Int {
   size
 }
 
-fn model_words(sources: [Source]) -> List<Said> {
+fn model_words(all: [Source]) -> List<Said> {
+  sources = all.filter(source => not source.words.is_empty())
   var kept = List<Said>()
   for at, source in sources {
     for i, said in source.words {
