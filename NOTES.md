@@ -22,6 +22,7 @@
 ## Other rules
 Reading
 - Cues are taken in order of their start times, and ties in the file's order.
+- A cue with no words is passed over, as if it weren't in the file, except that it's counted if it runs backward.
 - A line of spaces doesn't end a cue. But if one comes after a cue's words, with just one more line before the next cue's times, that line is the next cue's name.
 - Names have to match exactly, apart from whitespace. Text outside a voice tag belongs to one unnamed speaker, and never to whoever spoke in the cue before.
 - Styles, regions, notes, cue names and settings, formatting tags and timestamps inside a cue aren't carried over.

@@ -61,6 +61,7 @@ These are proved of `clean`, the function that Go calls, for any file and any va
 - A word is dropped only if it's among a speaker's first words in a cue, those match their last words in their latest cue, and that cue adjoins: the gap is within `MaxGap`, and within 100 ms if somebody else's cue came in between.
 - The longest such match is always dropped, with two exceptions. If a cue begins with the end of the one before, speakers and all, the rest of it is new and is kept. And a single word is kept if it ended a sentence in a longer cue and comes back written differently. Which words end a sentence is only tested.
 - Matching ignores only invisible marks, the listed quotes and punctuation around a word, the shape of an apostrophe, and what Stet's `unicode.name_key` folds. That this folds just case and the encoding of accents is only tested.
+- A cue with no words has no say in which words are dropped.
 - All remaining words appear once, in order, under their original speaker.
 - Every cue ends after it starts, the cues start in order, and nobody has two on screen at once.
 - Every cue keeps to `MaxLines` and `MaxLineLength`, except that a word longer than a line stands alone. A line's length is its spaces and each word's visible characters, as Stet's `unicode.grapheme_count` counts them.
@@ -73,6 +74,7 @@ One part of the format is proved too: a time of under 2^32 hours reads back as i
 ## What's only tested
 - The rest of reading and writing WebVTT: which files are refused, the order of the cues, dividing text into words, and finding each word's speaker. Generated names and words are written and read back.
 - Which characters are invisible marks, such as `&lrm;`, and that they change nothing that can be seen.
+- That a cue with no words changes nothing else, apart from `BackwardCues`.
 - The written file as a whole. Generated meetings vary the spellings, the speakers, the order of cues and the first four options. The written words are compared with a plain model, and the turns and fast passages with the written cues.
 - That a conversation comes back exactly from cues that scroll over it, even if people repeat themselves or roll at once.
 - How near the times are to the original's, even when people talk at once.

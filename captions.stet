@@ -73,7 +73,10 @@ export fn clean(file: [u8], options: Options) -> Cleaned fails ReadError {
     result.backward_cues + cues.count(cue => cue.start <= cue.end) == cues.size
   }
 
-  cues = reader.parse(file)
+  var cues = reader.parse(file)
+  backward_cues = cues.count(cue => cue.end < cue.start)
+  cues.retain(cue => not cue.words.is_empty())
+
   trimmed = overlap.remove(cues, options.max_gap_ms)
   proof sizes_add_up(trimmed)
   limits = Limits { line_length: options.max_line_length, lines: options.max_lines }
@@ -84,7 +87,7 @@ export fn clean(file: [u8], options: Options) -> Cleaned fails ReadError {
     turns: captions.chunks_by(caption => caption.speaker).map(turn_of),
     fast_passages: pace.fast_passages(captions, options.max_chars_per_second),
     dropped_words: cues.sum(cue => cue.words.size) - trimmed.sum(cue => cue.words.size),
-    backward_cues: cues.count(cue => cue.end < cue.start),
+    backward_cues,
   }
 }
 

@@ -54,7 +54,7 @@ test "cues adjoin across a gap up to the limit" {
 }
 
 test "cues adjoin across another cue only if they all but touch" {
-  between = cue(900, 1000, each("<v Bob>sure?", ""))
+  between = cue(900, 1000, "<v Bob>sure?")
   first = cue(0, 1000, "<v Ann>yes")
   expect kept([first, between, cue(each(1000, 1100), 2000, "<v Ann>yes I am")]).ends_with("|I am")
   expect kept([first, between, cue(1101, 2000, "<v Ann>yes I am")]).ends_with("|yes I am")
