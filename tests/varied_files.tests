@@ -48,13 +48,28 @@ fn model_overlap(sources: [Source], at: Size, voice: Voice, max_gap: Int) -> Int
   if size == 1 and before.size > 1 and last.ends_sentence and last != now[0] { 0 } else { size }
 }
 
-fn model_words(unsorted: [Source], max_gap: Int) -> List<Said> {
+// A word that isn't overlap. It's on the source's screen until the last cue that repeats it ends.
+data Kept { said: Said, appears: Int, leaves: Int }
+
+fn model_words(unsorted: [Source], max_gap: Int) -> List<Kept> {
   sources = unsorted.filter(source => not source.words.is_empty()).sorted_by(source => source.start)
-  var kept = List<Said>()
+  var kept = List<Kept>()
   for at, source in sources {
+    leaves = max(source.start, source.end)
+    for voice in Voice.all {
+      var repeats = model_overlap(sources, at, voice, max_gap)
+      for edit word in reverse kept {
+        if word.said.voice != voice or repeats == 0 { continue }
+        word.leaves = max(word.leaves, leaves)
+        repeats -= 1
+      }
+    }
+
     for i, said in source.words {
       rank = source.words[..i].count(other => other.voice == said.voice)
-      if rank >= model_overlap(sources, at, said.voice, max_gap) { kept.push(said) }
+      if rank >= model_overlap(sources, at, said.voice, max_gap) {
+        kept.push(Kept { said, appears: source.start, leaves })
+      }
     }
   }
 
@@ -148,10 +163,24 @@ fn model_passages(cues: [Written], speed: Int) -> List<Passage> {
   })
 }
 
+// A cue may only be over two seconds late if it couldn't have started sooner, even with every cue
+// before it shown for a millisecond.
+fn check_lateness(cues: [Written], words: [Kept]) {
+  var soonest = List<Int>(), used = 0
+  for at, cue in cues {
+    waits = List.filled_by(at, i => soonest[i] + if cues[i].voice == cue.voice { 1 } else { 0 })
+    soonest.push(max(words[used].appears, waits.max() else 0))
+    cleared = words[..used + 1].map(word => word.leaves).max() else panic("a cue has a word")
+    expect soonest[at] <= cue.start <= max(cleared + 2000, soonest[at])
+    used += words_in([cue]).size
+  }
+}
+
 fn check_meeting(sources: [Source], options: Options) {
   cleaned = captions.clean(file_of(sources), options)
   words = model_words(sources, options.max_gap_ms)
-  cues = read_back(cleaned.vtt, words)
+  cues = read_back(cleaned.vtt, words.map(word => word.said))
+  check_lateness(cues, words)
   for at, cue in cues {
     expect cue.start < cue.end and cue.lines.size <= options.max_lines
     expect cue.lines.all(line => line.size == 1 or width(line) <= options.max_line_length)
@@ -171,6 +200,20 @@ test "the whole result agrees with the model and the written file" (
   settings: Settings,
 ) {
   check_meeting(meeting.sources(), options_of(settings))
+}
+
+type Rounds = Int where 2 <= it <= 12
+
+// A few cues over and over, on one short line, let any delay build up.
+test "the captions keep up however long a meeting goes on the same way" (
+  voices: [Voice; 3],
+  tokens: [Token; 3],
+  drafts: [Draft; 3],
+  rounds: Rounds,
+  width: Tick,
+) {
+  meeting = Meeting { voices, tokens, drafts: List.filled_by(rounds * 3, i => drafts[i % 3]) }
+  check_meeting(meeting.sources(), Options { max_line_length: 1 + width, max_lines: 1 })
 }
 
 test "every pair of spellings meets at a seam" {
