@@ -5,7 +5,6 @@
 - **Is one word enough to be overlap?** We say yes, since a cue that grows word by word begins that way. But someone who really says "very" and "very good" in adjoining cues loses a "very", because the file looks the same. So "tell us" and "US sales rose" loses "US", and one Chinese character is enough too. Asking for two words would keep those, and repeat the first word of each growing cue.
 - **Should a revised cue replace what it revises?** We say no, since only a repeat may be dropped. So "we should meat" and "we should meet" are both kept, and a "?" that's added to a repeated word is lost.
 - **Must the words of people who talk at once stay in one order?** We say yes. So if their cues alternate word by word, each word is a brief cue and a turn of its own. And an interruption of a 30-second cue can be shown 25 seconds late. Keeping only each person's own order would be steadier.
-- **Should there be a limit on how late a cue is shown?** There's none, since catching up would mean cues too brief to see. A minute of two people talking at once ends 30 to 60 seconds late, with no warning, if their cues have no length, if one person's cues share a start with another's between them, or if the limits are as tight as one line of 16 characters.
 - **Does the source name speakers only by voice tags, in every cue?** We assume so. "Ann: hello" is read as speech, and a cue with no tag doesn't continue the speaker before. Either can keep the overlap from being found.
 - **Does the reader's player show voice tags?** Names are written only as `<v Name>`, which a browser doesn't display by itself. Putting them in the text would add words that nobody said.
 - **Should a word that's longer than a line be cut?** We keep it whole, on a line of its own that's over the limit.
@@ -15,9 +14,10 @@
 1. A word is dropped only when it repeats the end of the same speaker's adjoining cue.
 2. Every other word appears once, in order.
 3. Nobody is given someone else's words.
-4. No written cue ends before it starts.
+4. Every written cue ends after it starts, and nobody has two on screen at once.
 5. Written cues keep to the line limits, unless one word is longer than a line.
 6. Every cue that's too fast to read is listed, and no other is.
+7. A written cue starts at most two seconds after its first word, and every word before that one, has left the source's screen. The only excess is the millisecond that each cue needs in order to have a length.
 
 ## Other rules
 Reading
@@ -44,5 +44,7 @@ Writing
 - A cue's new words share its time evenly, at no more than a second each, and the last stays up until the cue ends. That time is cut short when their speaker goes on, even after someone else.
 - A new cue begins at a new speaker, or at a word that starts over two seconds after the last. A full cue is ended at a sentence if one ends in its second half.
 - People who talk at once are on screen at once, but one person never has two cues there. To keep the words in order, an interruption waits until the cue before it has begun.
-- If two of a speaker's cues would still overlap, the next waits rather than cut the last to under a second. A cue that has no time at all gets a second.
+- If two of a speaker's cues would still overlap, the next waits rather than cut the last to under a second. A cue that has no time at all gets a second. Both give way to rule 7.
+- A word leaves the source's screen when the last cue that shows it ends, even as overlap. A cue with no length, or a backward one, leaves at its start.
+- To catch up, the cues that are in the way are cut to equal times, within about 3%, and one that needs less keeps its own. A cue may then start before its words' share of the time, but never before the source showed its first word. If no cue would be late, no time changes.
 - Reading speed counts the characters and spaces on a cue's lines. One speaker's fast cues are one passage if there's no gap between them.

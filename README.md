@@ -52,6 +52,8 @@ for _, passage := range result.FastPassages {
 
 The result also has the `Turns`, a count of `DroppedWords`, and a count of `BackwardCues`, which ended before they started. Their words are kept, at a guessed time.
 
+However long people talk at once, a cue starts at most two seconds after its first word, and every word before that one, has left the source's screen. Cues are shown for less time to keep up, and those that become too fast are listed. Each needs a millisecond, so thousands at one moment can run over.
+
 A file is refused with a `*ReadError` that names the line if it isn't UTF-8 or WebVTT, or has unreadable times or text outside any cue. The other errors are `ErrBadOptions` and `ErrTooLarge`. Goroutines may call at once. An eight-hour meeting with a cue for every word takes about a second and 140 MB.
 
 [NOTES.md](NOTES.md) has the exact rules, and the open questions.
@@ -69,6 +71,8 @@ These are proved of `clean`, the function that Go calls, for any file and any va
 - There's one turn for each run of one speaker's cues, with its times and all of its words.
 - `DroppedWords` and `BackwardCues` are exact, and a file is refused only if the reader refuses it.
 
+The step that times the cues is proved to keep each to its deadline. A cue is only later than that if it starts together with an earlier cue, or a millisecond after one of its own speaker's. Working out the deadlines from the source is only tested.
+
 One part of the format is proved too: a time of under 2^32 hours reads back as it was written.
 
 ## What's only tested
@@ -77,7 +81,8 @@ One part of the format is proved too: a time of under 2^32 hours reads back as i
 - That a cue with no words changes nothing else, apart from `BackwardCues`.
 - The written file as a whole. Generated meetings vary the spellings, the speakers, the order of cues and the first four options. The written words are compared with a plain model, and the turns and fast passages with the written cues.
 - That a conversation comes back exactly from cues that scroll over it, even if people repeat themselves or roll at once.
-- How near the times are to the original's, even when people talk at once.
+- That no cue starts before the source showed its first word, or more than two seconds late, beyond what a millisecond for each cue forces. Generated meetings are compared with a plain model of when each word is on screen.
+- That catching up shares the time evenly, and changes no times where nothing is late. How near the times otherwise are to the original's.
 - Where lines and cues break, where one passage ends and the next begins, and a passage's `CharsPerSecond`.
 - That a call finishes without a panic, even on a damaged file.
 - The Go package and its command, including concurrent calls and very large files.
@@ -87,6 +92,6 @@ Options, and any index or sum that the compiler couldn't prove safe, are checked
 ## Where things are
 - captions.stet is the interface, and speech.stet has the words and cues that the steps share.
 - webvtt/ reads and writes the format.
-- cleanup/ has the steps, in this order: overlap (with seam and spelling), timing, layout, schedule and pace.
+- cleanup/ has the steps, in this order: overlap (with seam and spelling), timing, layout, deadlines, schedule (with catch_up) and pace.
 - tests/ compares whole files with plain models and known answers.
 - go/ has the Go package and the command. test/hosts.sh runs their tests.

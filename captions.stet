@@ -1,5 +1,6 @@
 // Turns rolling WebVTT meeting captions into steady ones, divided by speaker.
 
+import ./cleanup/deadlines
 import ./cleanup/layout { Caption, Limits }
 import ./cleanup/overlap { TrimmedCue }
 import ./cleanup/pace { Passage }
@@ -133,7 +134,8 @@ fn steady_captions(cues: [TrimmedCue], limits: Limits) -> List<Caption> {
   claim schedule.is_playable(result)
 
   var captions = layout.lay_out(timing.time_words(cues), limits)
-  schedule.settle(edit captions)
+  windows = deadlines.caption_windows(captions, cues)
+  schedule.settle(edit captions, windows)
   captions
 }
 

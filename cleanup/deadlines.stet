@@ -1,17 +1,32 @@
 // Works out how soon and how late a caption may start, from when the source showed its words.
 
 import /speech { Millis, Speaker }
+import ./layout { Caption }
 import ./overlap { TrimmedCue }
 
 // A caption may start at any time in its first word's window.
-pub data Window { opens: Millis, closes: Millis }
+pub data Window { opens: Millis, closes: Millis } where 0 <= opens <= closes
 
 // How far the captions may fall behind the source.
 const grace: Millis = 2000
 
+// Returns a window for each caption, where the captions hold the cues' new words.
+pub fn caption_windows(captions: [Caption], cues: [TrimmedCue]) -> List<Window> {
+  claim result.size == captions.size
+
+  by_word = word_windows(cues)
+  var windows = List<Window>(), first_word = 0
+  for caption in captions {
+    windows.push(by_word[first_word])
+    first_word += caption.lines.sum(line => line.size)
+  }
+
+  windows
+}
+
 // Returns a window for each new word. It opens when the word appears, and closes a little after
 // that word and all those before it have left the screen. A word stays there while cues repeat it.
-pub fn word_windows(cues: [TrimmedCue]) -> List<Window> {
+fn word_windows(cues: [TrimmedCue]) -> List<Window> {
   var windows = List<Window>(), positions = Map<Speaker, List<Size>>()
   for cue in cues {
     closes = max(cue.start, cue.end) + grace

@@ -39,6 +39,27 @@ func TestEightHourMeeting(t *testing.T) {
 	}
 }
 
+// Two people take turns with cues of no length, which would fall hours behind at a second each.
+func TestEightHoursOfCrosstalk(t *testing.T) {
+	const wordCount, wordMs = 115_200, 250
+
+	var file strings.Builder
+	file.WriteString("WEBVTT\n")
+	for i := range wordCount {
+		fmt.Fprintf(&file, "\n%s --> %[1]s\n<v Speaker %d>word%d\n", stamp(i*wordMs), i%2, i)
+	}
+
+	got := mustClean(t, file.String(), DefaultOptions())
+	if len(got.Turns) != wordCount {
+		t.Fatalf("got %d turns", len(got.Turns))
+	}
+	for i, turn := range got.Turns {
+		if delay := turn.StartMs - int64(i*wordMs); delay < 0 || delay > 2000 || turn.EndMs-turn.StartMs < 480 {
+			t.Fatalf("got %+v", turn)
+		}
+	}
+}
+
 // Each of these would take minutes if some step were quadratic.
 func TestHugeCues(t *testing.T) {
 	const n = 200_000
