@@ -13,6 +13,11 @@ pub data Slot { window: Window, need: Millis, own_last: Size? }
 // Returns the latest that each caption can start, and still leave those after it their shares.
 pub fn latest_starts(slots: [Slot]) -> List<Millis> {
   greatest_need = slots.map(slot => slot.need).max() else 0
+
+  // In most files, every caption can have all that it needs, so there's nothing to share out.
+  unhurried = work_forward(slots, greatest_need, List.filled(slots.size, Int.max_value()))
+  if are_in_time(slots, unhurried) { return work_backward(slots, greatest_need, unhurried) }
+
   var latest = slots.map(slot => slot.window.closes), share = 0
   while share < greatest_need {
     decreases greatest_need - share
@@ -23,6 +28,14 @@ pub fn latest_starts(slots: [Slot]) -> List<Millis> {
   }
 
   latest
+}
+
+fn are_in_time(slots: [Slot], starts: [Millis]) -> Bool {
+  for at, slot in slots {
+    if starts[at] > slot.window.closes { return false }
+  }
+
+  true
 }
 
 // Starts each caption as soon as its speaker's last has had its share, or at `latest` if that's
