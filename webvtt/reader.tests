@@ -106,3 +106,27 @@ test "the words are the same however the cues are divided and named" (
   expect outline("WEBVTT\n{blocks.join("")}")
     == cues.map(((_, _, body)) => "1000-2000 {body.words}")
 }
+
+test "a mistyped arrow under the header is refused" {
+  file = "WEBVTT\n00:00:00.000 -> 00:00:02.000\n<v Ann>Do not ship."
+  expect parse(file) fails ReadError { line: 2, fault: :bad_timing }
+}
+
+test "a mistyped arrow under a cue's words is refused" {
+  first = "00:00:00.000 --> 00:00:02.000\n<v Ann>Do not ship."
+  file = "WEBVTT\n\n{first}\n00:00:03.000 -> 00:00:04.000\n<v Bob>Okay."
+  expect parse(file) fails ReadError { line: 5, fault: :bad_timing }
+}
+
+test "an arrow that isn't between a cue's times is speech" {
+  text = each(
+    "10:00 -> 11:00 works",
+    "00:03.000 -> 11:00",
+    "10:00 -> 00:04.000",
+    "00:03.000 -> 00:04.0000",
+    "00:03.000 - 00:04.000",
+    "00:03.000 > 00:04.000",
+    "from 00:03.000 -> 00:04.000",
+  )
+  expect outline("WEBVTT\n\n00:00.000 --> 00:02.000\n{text}") == ["0-2000 {text}"]
+}
