@@ -130,3 +130,68 @@ test "an arrow that isn't between a cue's times is speech" {
   )
   expect outline("WEBVTT\n\n00:00.000 --> 00:02.000\n{text}") == ["0-2000 {text}"]
 }
+
+// The lines above a cue's times.
+table Place  | above: Str {
+  header     | "WEBVTT\n"
+  metadata   | "WEBVTT\nKind: captions\n"
+  new_block  | "WEBVTT\n\n"
+  named      | "WEBVTT\n\n12\n"
+  style      | "WEBVTT\n\nSTYLE\n::cue \{ color: red }\n"
+  region     | "WEBVTT\n\nREGION\n"
+  after_note | "WEBVTT\n\nNOTE a\n\n"
+  empty_cue  | "WEBVTT\n\n00:01.000 --> 00:02.000\n"
+  words      | "WEBVTT\n\n00:01.000 --> 00:02.000\nNOTE a\n"
+  spaces     | "WEBVTT\n\n00:01.000 --> 00:02.000\na\n \n2\n"
+}
+
+table Dash   | text: Str {
+  hyphen     | "-"
+  en         | "–"
+  em         | "—"
+  minus      | "−"
+  unbroken   | "\u{2011}"
+  full_width | "－"
+}
+
+table Space | text: Str {
+  absent    | ""
+  space     | " "
+  several   | " \t "
+  no_break  | "\u{a0}"
+}
+
+table Time | text: Str {
+  full     | "00:00:03.000"
+  short    | "00:03.000"
+  loose    | "0:0:3,000"
+}
+
+table Sequel | text: Str {
+  file_end   | ""
+  words      | "\nOkay."
+  settings   | " align:start\nOkay."
+  same_line  | ", okay"
+  next_cue   | "\n00:05.000 --> 00:06.000\nOkay."
+}
+
+test "wherever a cue's times stand, any other arrow is refused and its line is named" (
+  place: Place,
+  times: [Time; 2],
+  first_dash: Dash,
+  more_dashes: List<Dash>,
+  spaces: [Space; 4],
+  sequel: Sequel,
+) {
+  arrow = "{first_dash.text}{more_dashes.map(dash => dash.text).join("")}{spaces[2].text}>"
+  if arrow == "-->" { return }
+
+  line = "{spaces[0].text}{times[0].text}{spaces[1].text}{arrow}{spaces[3].text}{times[1].text}"
+  expect parse("{place.above}{line}{sequel.text}") fails error
+    and error == ReadError { line: place.above.count("\n") + 1, fault: :bad_timing }
+}
+
+test "a note may hold times with another arrow" {
+  note = "NOTE moved\n00:03.000 {each(Dash.all).text}> 00:04.000\nby hand"
+  expect outline("WEBVTT\n\n{note}\n00:05.000 --> 00:06.000\na") == ["5000-6000 a"]
+}
