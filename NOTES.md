@@ -8,7 +8,7 @@
 - **Does the source name speakers only by voice tags, in every cue?** We assume so. "Ann: hello" is read as speech, and a cue with no tag doesn't continue the speaker before. Either can keep the overlap from being found.
 - **Does the reader's player show voice tags?** Names are written only as `<v Name>`, which a browser doesn't display by itself. Putting them in the text would add words that nobody said.
 - **Should a word that's longer than a line be cut?** We keep it whole, on a line of its own that's over the limit.
-- **Should more kinds of damaged file be refused?** These are read much as a browser would read them. If two files are joined with no empty line, the second "WEBVTT" is a word. A first cue with a broken arrow and no empty line above it is skipped as part of the header. Unescaped speech such as `u<v and w>x` names a speaker.
+- **Should more kinds of damaged file be refused?** These are read much as a browser would read them. If two files are joined with no empty line, the second "WEBVTT" is a word. Unescaped speech such as `u<v and w>x` names a speaker.
 
 ## Rules that must always hold
 1. A word is dropped only when it repeats the end of the same speaker's adjoining cue.
@@ -29,6 +29,7 @@ Reading
 - Angle brackets that aren't a known tag, as in `<inaudible>` or `x < 5`, are kept as words. So is one that another tag follows before it's closed, as in `a<b so <v Bob>`. So is a formatting tag that holds words, as in `a<b and c>d`, unless they're a language or begin like `color=red`. But `<v and w>` is a voice tag.
 - Escapes are read as in HTML, so an unescaped `&copy=2` in a link becomes `©=2`. A ruby reading is kept as words after its text.
 - A time may have unpadded fields or a decimal comma. It needs three decimal digits, and hours that fit in 32 bits.
+- Outside a note, a line that begins with a time, dashes of any kind, `>` and a second time is meant as a cue's times. Unless its arrow is `-->`, the file is refused for bad times at that line. Spaces may stand anywhere between the times, and anything may follow them. `10:00 -> 11:00 works` is speech, since those aren't a cue's times. A note is a block that begins with NOTE, so the header is never one.
 - Any Unicode whitespace divides words. Each Chinese or Japanese character counts as a word. Other scripts without spaces, such as Thai, are only divided at whitespace.
 - Direction marks such as `&lrm;`, and spaces of no width, are written out with their word, but aren't compared or counted. One that touches no word is left out.
 

@@ -54,7 +54,7 @@ The result also has the `Turns`, a count of `DroppedWords`, and a count of `Back
 
 However long people talk at once, a cue starts at most two seconds after its first word, and every word before that one, has left the source's screen. Cues are shown for less time to keep up, and those that become too fast are listed. Each needs a millisecond, so thousands at one moment can run over.
 
-A file is refused with a `*ReadError` that names the line if it isn't UTF-8 or WebVTT, or has unreadable times or text outside any cue. The other errors are `ErrBadOptions` and `ErrTooLarge`. Goroutines may call at once. An eight-hour meeting with a cue for every word takes about a second and 140 MB.
+A file is refused with a `*ReadError` that names the line if it isn't UTF-8 or WebVTT, or has unreadable times, a mistyped arrow such as `->` between them, or text outside any cue. The other errors are `ErrBadOptions` and `ErrTooLarge`. Goroutines may call at once. An eight-hour meeting with a cue for every word takes about a second and 140 MB.
 
 [NOTES.md](NOTES.md) has the exact rules, and the open questions.
 

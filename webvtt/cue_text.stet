@@ -57,11 +57,11 @@ fn cut_tag(piece: Str) -> (Str, Tag?) {
 }
 
 const name_bytes = ascii_set_where(c => c is not ('.' | '<' | ' ' | '\t' | '\n'))
-const time_bytes = ascii_set("0123456789:.,")
 
 // Reads what stands between "<" and ">", such as "v.loud Ann Lee".
 fn parse_tag(inside: Str) -> Tag? {
-  is_time = inside.bytes.skip(0, time_bytes) == inside.size and timestamp.parse(inside) is not none
+  is_time =
+    inside.bytes.skip(0, timestamp.symbols) == inside.size and timestamp.parse(inside) is not none
   if is_time { return :decoration }
 
   name = inside[..inside.bytes.skip(0, name_bytes)]

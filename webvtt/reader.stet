@@ -3,6 +3,7 @@
 // A browser skips a block that it can't read. That would lose words without telling anyone, so
 // this refuses the file, and names the line.
 
+import unicode
 import /speech { Cue, Millis }
 import ./cue_text
 import ./timestamp
@@ -50,14 +51,14 @@ fn cue_blocks(lines: [Str]) -> List<CueBlock> {
   has_header = lines.first() is some(first) and begins(first.trim_prefix("\u{feff}"), "WEBVTT")
   if not has_header { fail ReadError { line: 1, fault: :no_header } }
 
-  var blocks = List<CueBlock>(), at = block_end(lines, 0)
+  var blocks = List<CueBlock>(), at = block_end(lines, 0, is_timing)
   while at < lines.size {
     decreases lines.size - at
 
     line = lines[at]
     if is_timing(line) {
       (start, end) = parse_timing(line) else fail ReadError { line: at + 1, fault: :bad_timing }
-      next = block_end(lines, at)
+      next = block_end(lines, at, is_timing)
       text = lines[at + 1..next]
       touches_next_cue = lines.get(next) is some(below) and is_timing(below)
       blocks.push(CueBlock {
@@ -67,8 +68,10 @@ fn cue_blocks(lines: [Str]) -> List<CueBlock> {
       })
 
       at = next
-    } else if begins(line, "NOTE") or line.trim() is ("STYLE" | "REGION") {
-      at = block_end(lines, at)
+    } else if begins(line, "NOTE") {
+      at = block_end(lines, at, has_arrow_at_time)
+    } else if line.trim() is ("STYLE" | "REGION") {
+      at = block_end(lines, at, is_timing)
     } else {
       is_cue_name = lines.get(at + 1) is some(below) and is_timing(below)
       if not (is_cue_name or line.is_blank()) {
@@ -83,12 +86,12 @@ fn cue_blocks(lines: [Str]) -> List<CueBlock> {
 }
 
 // A block runs from its first line to an empty line, or to the next cue's times.
-fn block_end(lines: [Str], first: Size) -> Size {
+fn block_end(lines: [Str], first: Size, begins_cue: fn(Str) -> Bool) -> Size {
   require first < lines.size
   claim first < result <= lines.size
 
   rest = lines[first + 1..]
-  first + 1 + (rest.find_where(line => line.is_empty() or is_timing(line)) else rest.size)
+  first + 1 + (rest.find_where(line => line.is_empty() or begins_cue(line)) else rest.size)
 }
 
 // A line of spaces doesn't end a block. But if one stands between a cue's words and the line above
@@ -101,14 +104,38 @@ fn without_name(text: [Str]) -> [Str] {
 
 fn begins(line: Str, keyword: Str) -> Bool { line.words().first() == keyword }
 
-// Says whether a line is meant as a cue's times, even damaged ones. "draft --> final" is speech.
-fn is_timing(line: Str) -> Bool {
+// Says whether a line outside a note is meant as a cue's times, even damaged ones.
+fn is_timing(line: Str) -> Bool { has_arrow_at_time(line) or has_times_around_dashes(line) }
+
+// The arrow is right, though a time may not be. "draft --> final" is speech.
+fn has_arrow_at_time(line: Str) -> Bool {
   (before, after) = line.cut_text("-->")
   after is some(rest) and (looks_like_time(before) or looks_like_time(rest))
 }
 
 fn looks_like_time(text: Str) -> Bool {
   text.words().first() is some(word) and word[0].is_digit() and word.has(':')
+}
+
+// The times are right, though the arrow may not be. "10:00 -> 11:00 works" is speech.
+fn has_times_around_dashes(line: Str) -> Bool {
+  rest = after_time(line) else return false
+  (shaft, tip) = unicode.split_prefix_where(rest, c => is_dash(c) or c.is_space())
+  shaft.chars.any(is_dash) and tip.strip_prefix(">") is some(end) and after_time(end) is not none
+}
+
+// Returns what follows the time that a text begins with.
+fn after_time(text: Str) -> Str? {
+  trimmed = unicode.trim(text)
+  time = trimmed[..trimmed.bytes.skip(0, timestamp.symbols)].trim_end_chars(separators)
+  if timestamp.parse(time) is none { none } else { trimmed[time.size..] }
+}
+
+const separators = ascii_set(":.,")
+
+// The others are minus signs and a swung dash, which Unicode puts in other categories.
+fn is_dash(c: Char) -> Bool {
+  unicode.category(c) is :dash_punctuation or c is '−' | '⁻' | '₋' | '⁓'
 }
 
 // Reads "start --> end", and ignores the settings that may follow.

@@ -22,6 +22,9 @@ pub fn parse(text: Str) -> Millis? {
   ((hours * 60 + minutes) * 60 + seconds) * 1000 + (try field(fraction))
 }
 
+// All that a timestamp can be made of.
+pub const symbols = ascii_set("0123456789:.,")
+
 const decimal_marks = ascii_set(".,")
 
 // A field has to fit in 32 bits, which keeps every sum of times far from overflowing.
