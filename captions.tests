@@ -55,6 +55,11 @@ test "a silent meeting gives a file with no cues" {
   expect cleaned.vtt == "WEBVTT\n" and cleaned.turns.is_empty()
 }
 
+test "the last word is written even if no line ending follows it" {
+  cleaned = clean("WEBVTT\n\n00:00.000 --> 00:02.000\nwe ship\n \ntoday", Options {})
+  expect cleaned.vtt == "WEBVTT\n\n1\n00:00:00.000 --> 00:00:02.000\nwe ship today\n"
+}
+
 test "a cue that ends before it starts keeps its words, and is counted" {
   cleaned = clean("WEBVTT\n\n00:05.000 --> 00:02.000\nhello", Options {})
   expect cleaned.vtt == "WEBVTT\n\n1\n00:00:05.000 --> 00:00:06.000\nhello\n"

@@ -96,14 +96,15 @@ table Body     | text: Str | words: Str {
   has_blank    | "a\n \nb" | "a b"
 }
 
-test "the words are the same however the cues are divided and named" (
+test "the words are the same however the cues are divided and named, and however the file ends" (
   cues: List<(Divider, CueName, Body)>,
 ) {
   blocks = cues.map(((divider, name, body)) => {
     "{divider.text}{name.text}00:01.000 --> 00:02.000\n{body.text}\n"
   })
 
-  expect outline("WEBVTT\n{blocks.join("")}")
+  ending = each("", "\n", "\n ", "\n\n")
+  expect outline("WEBVTT\n{blocks.join("").trim_suffix("\n")}{ending}")
     == cues.map(((_, _, body)) => "1000-2000 {body.words}")
 }
 
