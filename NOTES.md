@@ -1,14 +1,10 @@
 # Notes
 
 ## Open questions
-- **Is it overlap if someone's new words come above it?** We say yes, since a source may give each speaker a fixed line. But "Ann: Yes." and then "Bob: Sure? Ann: Yes." looks the same, and loses the second answer.
-- **Is one word enough to be overlap?** We say yes, since a cue that grows word by word begins that way. But someone who really says "very" and "very good" in adjoining cues loses a "very", because the file looks the same. So "tell us" and "US sales rose" loses "US", and one Chinese character is enough too. Asking for two words would keep those, and repeat the first word of each growing cue.
 - **Should a revised cue replace what it revises?** We say no, since only a repeat may be dropped. So "we should meat" and "we should meet" are both kept, and a "?" that's added to a repeated word is lost.
-- **Must the words of people who talk at once stay in one order?** We say yes. So if their cues alternate word by word, each word is a brief cue and a turn of its own. And an interruption of a 30-second cue can be shown 25 seconds late. Keeping only each person's own order would be steadier.
 - **Does the source name speakers only by voice tags, in every cue?** We assume so. "Ann: hello" is read as speech, and a cue with no tag doesn't continue the speaker before. Either can keep the overlap from being found.
 - **Does the reader's player show voice tags?** Names are written only as `<v Name>`, which a browser doesn't display by itself. Putting them in the text would add words that nobody said.
-- **Should a word that's longer than a line be cut?** We keep it whole, on a line of its own that's over the limit.
-- **Should more kinds of damaged file be refused?** These are read much as a browser would read them. If two files are joined with no empty line, the second "WEBVTT" is a word. Unescaped speech such as `u<v and w>x` names a speaker.
+- **When has a repeated word left the source's screen?** For rule 7, we say when the last cue that shows it ends, even as overlap. Counting from the first would keep closer to the speech, but would change the times of more rolling files.
 
 ## Rules that must always hold
 1. A word is dropped only when it repeats the end of the same speaker's adjoining cue.
@@ -32,10 +28,13 @@ Reading
 - Outside a note, a line that begins with a time, dashes of any kind, `>` and a second time is meant as a cue's times. Unless its arrow is `-->`, the file is refused for bad times at that line. Spaces may stand anywhere between the times, and anything may follow them. `10:00 -> 11:00 works` is speech, since those aren't a cue's times. A note is a block that begins with NOTE, so the header is never one.
 - Any Unicode whitespace divides words. Each Chinese or Japanese character counts as a word. Other scripts without spaces, such as Thai, are only divided at whitespace.
 - Direction marks such as `&lrm;`, and spaces of no width, are written out with their word, but aren't compared or counted. One that touches no word is left out.
+- Other damaged files are read, and not refused. If two files are joined with no empty line, the second "WEBVTT" is a word. Unescaped speech such as `u<v and w>x` names a speaker. If only a line of spaces stands between an empty cue and the next cue's name, that name is the empty cue's speech.
 
 Overlap
 - A cue adjoins its speaker's latest cue if that ended at most `MaxGap` before. If somebody else's cue came in between, the gap may be at most 100 ms, or `MaxGap` if that's less. So the second answer in "Yes." "Sure?" "Yes." is kept if it starts later than that, and so are words that a source restates after a longer interruption.
 - The longest match is dropped, and the spelling that came first is kept.
+- One word is enough to be overlap, since a cue that grows word by word begins that way. So "very" and then "very good" loses a "very", "tell us" and then "US sales rose" loses "US", and one Chinese character is enough too.
+- Words can be overlap even with someone's new words above them, since a source may give each speaker a fixed line. So "Ann: Yes." and then "Bob: Sure? Ann: Yes." loses the second answer.
 - A cue that begins with the end of the one before, speakers and all, has scrolled, and the rest of it is new. So "Ann: Yes. Bob: Sure?" and then "Bob: Sure? Ann: Yes." keeps both answers. In any other cue, each speaker is matched separately.
 - A match ignores case, how an accent is encoded, whether an apostrophe is curly, double quotes around a word, `¿` or `¡` before it, and sentence punctuation after it. Other marks count, as in `we're`, `-5`, `.5` and `5%`.
 - If the source rewrites a word within the overlap, the cues don't match, and both versions are kept.
@@ -44,8 +43,9 @@ Overlap
 Writing
 - A cue's new words share its time evenly, at no more than a second each, and the last stays up until the cue ends. That time is cut short when their speaker goes on, even after someone else.
 - A new cue begins at a new speaker, or at a word that starts over two seconds after the last. A full cue is ended at a sentence if one ends in its second half.
-- People who talk at once are on screen at once, but one person never has two cues there. To keep the words in order, an interruption waits until the cue before it has begun.
+- A word that's longer than a line is kept whole, on a line of its own that's over the limit.
+- People who talk at once are on screen at once, but all words keep one order. So an interruption waits until the cue before it has begun, which can take 25 seconds if it interrupts a 30-second cue. If people's cues alternate word by word, each word is a brief cue and a turn of its own.
 - If two of a speaker's cues would still overlap, the next waits rather than cut the last to under a second. A cue that has no time at all gets a second. Both give way to rule 7.
-- A word leaves the source's screen when the last cue that shows it ends, even as overlap. A cue with no length, or a backward one, leaves at its start.
+- A source cue with no length, or a backward one, leaves the screen at its start.
 - To catch up, the cues that are in the way are cut to equal times, within about 3%, and one that needs less keeps its own. A cue may then start before its words' share of the time, but never before the source showed its first word. If no cue would be late, no time changes.
 - Reading speed counts the characters and spaces on a cue's lines. One speaker's fast cues are one passage if there's no gap between them.

@@ -56,6 +56,13 @@ However long people talk at once, a cue starts at most two seconds after its fir
 
 A file is refused with a `*ReadError` that names the line if it isn't UTF-8 or WebVTT, or has unreadable times, a mistyped arrow such as `->` between them, or text outside any cue. The other errors are `ErrBadOptions` and `ErrTooLarge`. Goroutines may call at once. An eight-hour meeting with a cue for every word takes about a second and 140 MB.
 
+## Limits
+- A word that was really said twice can be lost, since one word is enough to be overlap. "tell us" and then "US sales rose" loses "US".
+- So can words with someone's new words above them. "Ann: Yes." and then "Bob: Sure? Ann: Yes." loses the second answer.
+- All words keep one order, so an interruption of a long cue waits. In a 30-second cue, it can be shown 25 seconds after it was said.
+- A word that's longer than a line is kept whole, so its line is over the limit.
+- A file that's damaged in other ways than those above may be misread, and not refused. If two files are joined with no empty line, the second "WEBVTT" is a word.
+
 [NOTES.md](NOTES.md) has the exact rules, and the open questions.
 
 ## What's proved
@@ -76,7 +83,7 @@ The step that times the cues is proved to keep each to its deadline. A cue is on
 One part of the format is proved too: a time of under 2^32 hours reads back as it was written.
 
 ## What's only tested
-- The rest of reading and writing WebVTT: which files are refused, the order of the cues, dividing text into words, and finding each word's speaker. Generated names and words are written and read back.
+- The rest of reading and writing WebVTT: which files are refused, that no word is skipped, the order of the cues, dividing text into words, and finding each word's speaker. Generated names and words are written and read back.
 - Which characters are invisible marks, such as `&lrm;`, and that they change nothing that can be seen.
 - That a cue with no words changes nothing else, apart from `BackwardCues`.
 - The written file as a whole. Generated meetings vary the spellings, the speakers, the order of cues and the first four options. The written words are compared with a plain model, and the turns and fast passages with the written cues.
