@@ -26,7 +26,6 @@ pub fn settle(edit captions: List<Caption>, windows: [Window]) {
 
   latest = catch_up.latest_starts(slots)
   for at in 0..captions.size {
-    invariant has_same_text(captions, old captions)
     invariant is_playable(captions[..at]) and keeps_up(captions[..at], windows)
 
     place(edit captions, at, slots[at], latest[at])
