@@ -31,7 +31,7 @@ Reading
 - Other damaged files are read, and not refused. If two files are joined with no empty line, the second "WEBVTT" is a word. Unescaped speech such as `u<v and w>x` names a speaker. If only a line of spaces stands between an empty cue and the next cue's name, that name is the empty cue's speech.
 
 Overlap
-- A cue adjoins its speaker's latest cue if that ended at most `MaxGap` before. If somebody else's cue came in between, the gap may be at most 100 ms, or `MaxGap` if that's less. So the second answer in "Yes." "Sure?" "Yes." is kept if it starts later than that, and so are words that a source restates after a longer interruption.
+- A cue adjoins its speaker's latest cue if that ended at most `MaxGap` before. If somebody else's cue came in between, the gap may be at most 100 ms, or `MaxGap` if that's less. So the second answer in "Yes." "Sure?" "Yes." is kept if it starts over 100 ms after the first ends, and so are words that a source restates after a longer interruption.
 - The longest match is dropped, and the spelling that came first is kept.
 - One word is enough to be overlap, since a cue that grows word by word begins that way. So "very" and then "very good" loses a "very", "tell us" and then "US sales rose" loses "US", and one Chinese character is enough too.
 - Words can be overlap even with someone's new words above them, since a source may give each speaker a fixed line. So "Ann: Yes." and then "Bob: Sure? Ann: Yes." loses the second answer.

@@ -78,7 +78,7 @@ These are proved of `clean`, the function that Go calls, for any file and any va
 - There's one turn for each run of one speaker's cues, with its times and all of its words.
 - `DroppedWords` and `BackwardCues` are exact, and a file is refused only if the reader refuses it.
 
-The step that times the cues is proved to keep each to its deadline. A cue is only later than that if it starts together with an earlier cue, or a millisecond after one of its own speaker's. Working out the deadlines from the source is only tested.
+The step that times the cues is proved to start each by the deadline that it's given, unless the cue starts together with an earlier one, or a millisecond after one of its own speaker's. Working out those deadlines, two seconds after the words leave the source's screen, is only tested.
 
 One part of the format is proved too: a time of under 2^32 hours reads back as it was written.
 

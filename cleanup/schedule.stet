@@ -47,7 +47,7 @@ pub spec fn is_playable(captions: [Caption]) -> Bool {
   }
 }
 
-// No caption starts before its window, or after it by more than the lengths of others require.
+// No caption starts before its window, and only one that's held up starts after it.
 pub spec fn keeps_up(captions: [Caption], windows: [Window]) -> Bool {
   captions.size <= windows.size and every at, caption in captions {
     windows[at].opens <= caption.start
