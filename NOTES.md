@@ -1,19 +1,20 @@
 # Notes
 
 ## Open questions
-- **Should a revised cue replace what it revises?** We say no, since only a repeat may be dropped. So "we should meat" and "we should meet" are both kept, and a "?" that's added to a repeated word is lost.
+- **Should the last spelling bring its spacing too?** We say no, since a cue has no spacing before its first word, and a line break would put a space into Chinese or Japanese. So "你好 我们" and then "你好，我们" is written "你好， 我们".
 - **Does the source name speakers only by voice tags, in every cue?** We assume so. "Ann: hello" is read as speech, and a cue with no tag doesn't continue the speaker before. Either can keep the overlap from being found.
 - **Does the reader's player show voice tags?** Names are written only as `<v Name>`, which a browser doesn't display by itself. Putting them in the text would add words that nobody said.
-- **When has a repeated word left the source's screen?** For rule 7, we say when the last cue that shows it ends, even as overlap. Counting from the first would keep closer to the speech, but would change the times of more rolling files.
 
 ## Rules that must always hold
-1. A word is dropped only when it repeats the end of the same speaker's adjoining cue.
-2. Every other word appears once, in order.
+1. A word is dropped only when it repeats the end of the same speaker's adjoining cue, once any withdrawn words are taken off that end.
+2. Each word of each cue is written, or dropped as a repeat, or listed as withdrawn under its own speaker, and only one of these. Written words keep their order.
 3. Nobody is given someone else's words.
 4. Every written cue ends after it starts, and nobody has two on screen at once.
 5. Written cues keep to the line limits, unless one word is longer than a line.
 6. Every cue that's too fast to read is listed, and no other is.
 7. A written cue starts at most two seconds after its first word, and every word before that one, has left the source's screen. The only excess is the millisecond that each cue needs in order to have a length.
+8. Only the last words of a speaker's adjoining cue are withdrawn, at most `MaxRevisedWords` at a time, and never the end of a sentence.
+9. With `MaxRevisedWords` at 0, no word is withdrawn or respelled.
 
 ## Other rules
 Reading
@@ -32,13 +33,23 @@ Reading
 
 Overlap
 - A cue adjoins its speaker's latest cue if that ended at most `MaxGap` before. If somebody else's cue came in between, the gap may be at most 100 ms, or `MaxGap` if that's less. So the second answer in "Yes." "Sure?" "Yes." is kept if it starts over 100 ms after the first ends, and so are words that a source restates after a longer interruption.
-- The longest match is dropped, and the spelling that came first is kept.
+- The longest match is dropped. With `MaxRevisedWords` at 0, the spelling that came first is kept.
 - One word is enough to be overlap, since a cue that grows word by word begins that way. So "very" and then "very good" loses a "very", "tell us" and then "US sales rose" loses "US", and one Chinese character is enough too.
 - Words can be overlap even with someone's new words above them, since a source may give each speaker a fixed line. So "Ann: Yes." and then "Bob: Sure? Ann: Yes." loses the second answer.
 - A cue that begins with the end of the one before, speakers and all, has scrolled, and the rest of it is new. So "Ann: Yes. Bob: Sure?" and then "Bob: Sure? Ann: Yes." keeps both answers. In any other cue, each speaker is matched separately.
 - A match ignores case, how an accent is encoded, whether an apostrophe is curly, double quotes around a word, `¿` or `¡` before it, and sentence punctuation after it. Other marks count, as in `we're`, `-5`, `.5` and `5%`.
-- If the source rewrites a word within the overlap, the cues don't match, and both versions are kept.
+- If the source rewrites a word within the overlap, the cues don't match, and both versions are kept, unless that's found to be a revision.
 - A one-word match is kept if the word ended a sentence in a longer cue, and comes back written differently: "Did I say no?" "No, I said yes".
+
+Corrections, with `MaxRevisedWords` from 1 to 10
+- A revision is looked for when a speaker's cue adjoins their latest, none of their words in it is overlap, and it hasn't scrolled. Each speaker is taken separately, and cues are always compared as the source wrote them.
+- The fewest words are taken off the end of what the earlier cue shows of the speaker, up to `MaxRevisedWords`, so that at least two then match as overlap. Those are withdrawn, and the longest match is dropped. If no number works, nothing is withdrawn.
+- A word that ends a sentence, as the earlier cue shows it, is never withdrawn, so no revision reaches back past one.
+- A withdrawn word is in no caption, turn or fast passage, even if several cues showed it, and everything is timed as though none had. The words that replace it are new words of the later cue, and can be withdrawn in their turn.
+- A repeated word is written as the last cue to show it has it, with that cue's case, punctuation and invisible marks. It keeps its place, its time and whether a space comes before it. Lines, cue breaks and reading speed go by what's written.
+- Each revision is listed with its speaker, the later cue's start, the withdrawn words as the earlier cue shows them, and the speaker's words after the match as the later cue shows them, which may be none. They're in the order of the later cues, and within one cue in the order that its speakers first appear.
+- `DroppedWords` counts every repeat, even of a word that's withdrawn afterward, and doesn't count the withdrawal.
+- The command prints each revision on a line of standard error, after the fast passages and before the count of backward cues.
 
 Writing
 - A cue's new words share its time evenly, at no more than a second each, and the last stays up until the cue ends. That time is cut short when their speaker goes on, even after someone else.
@@ -46,6 +57,7 @@ Writing
 - A word that's longer than a line is kept whole, on a line of its own that's over the limit.
 - People who talk at once are on screen at once, but all words keep one order. So an interruption waits until the cue before it has begun, which can take 25 seconds if it interrupts a 30-second cue. If people's cues alternate word by word, each word is a brief cue and a turn of its own.
 - If two of a speaker's cues would still overlap, the next waits rather than cut the last to under a second. A cue that has no time at all gets a second. Both give way to rule 7.
+- A repeated word leaves the source's screen when the last cue that shows it ends.
 - A source cue with no length, or a backward one, leaves the screen at its start.
 - To catch up, the cues that are in the way are cut to equal times, within about 3%, and one that needs less keeps its own. A cue may then start before its words' share of the time, but never before the source showed its first word. If no cue would be late, no time changes.
 - Reading speed counts the characters and spaces on a cue's lines. One speaker's fast cues are one passage if there's no gap between them.
