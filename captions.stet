@@ -1,5 +1,6 @@
 // Turns rolling WebVTT meeting captions into steady ones, divided by speaker.
 
+import ./cleanup/corrections
 import ./cleanup/deadlines
 import ./cleanup/layout { Caption, Limits }
 import ./cleanup/overlap { TrimmedCue }
@@ -15,6 +16,7 @@ pub data Options {
   max_lines: Int = 2,
   max_chars_per_second: Int = 20,  // A cue that's faster than this is listed.
   max_gap_ms: Millis = 500,        // Cues that are further apart than this don't adjoin.
+  max_revised_words: Int = 0,      // Above 0, the recognizer's corrections are followed.
 }
 
 // All that one person said before another spoke. The speaker is empty if the file named nobody.
@@ -33,12 +35,17 @@ export fn default_options() -> Options { Options {} }
 // Says what's wrong with the options, if anything.
 export fn Options.problem(self) -> Text? {
   claim (result is none)
-    == (@max_line_length > 0 and @max_lines > 0 and @max_chars_per_second > 0 and @max_gap_ms >= 0)
+    == (@max_line_length > 0
+      and @max_lines > 0
+      and @max_chars_per_second > 0
+      and @max_gap_ms >= 0
+      and 0 <= @max_revised_words <= 10)
 
   if @max_line_length < 1 { return "the line length must be at least 1" }
   if @max_lines < 1 { return "the number of lines must be at least 1" }
   if @max_chars_per_second < 1 { return "the reading speed must be at least 1" }
   if @max_gap_ms < 0 { return "the gap can't be negative" }
+  if @max_revised_words is not 0..=10 { return "the number of revised words must be from 0 to 10" }
   none
 }
 
@@ -78,8 +85,11 @@ export fn clean(file: [u8], options: Options) -> Cleaned fails ReadError {
   backward_cues = cues.count(cue => cue.end < cue.start)
   cues.retain(cue => not cue.words.is_empty())
 
-  trimmed = overlap.remove(cues, options.max_gap_ms)
+  var trimmed = overlap.remove(cues, options.max_gap_ms)
   proof sizes_add_up(trimmed)
+  dropped_words = cues.sum(cue => cue.words.size) - trimmed.sum(cue => cue.words.size)
+  if options.max_revised_words > 0 { corrections.apply(cues, edit trimmed) }
+
   limits = Limits { line_length: options.max_line_length, lines: options.max_lines }
   captions = steady_captions(trimmed, limits)
 
@@ -87,7 +97,7 @@ export fn clean(file: [u8], options: Options) -> Cleaned fails ReadError {
     vtt: writer.write(captions),
     turns: captions.chunks_by(caption => caption.speaker).map(turn_of),
     fast_passages: pace.fast_passages(captions, options.max_chars_per_second),
-    dropped_words: cues.sum(cue => cue.words.size) - trimmed.sum(cue => cue.words.size),
+    dropped_words,
     backward_cues,
   }
 }

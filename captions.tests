@@ -92,8 +92,19 @@ test "Japanese loses its overlap and is wrapped, with no spaces added" {
 }
 
 test "the defaults are those in the README" {
-  expect default_options()
-    == Options { max_line_length: 42, max_lines: 2, max_chars_per_second: 20, max_gap_ms: 500 }
+  expect default_options() == Options {
+    max_line_length: 42,
+    max_lines: 2,
+    max_chars_per_second: 20,
+    max_gap_ms: 500,
+    max_revised_words: 0,
+  }
+}
+
+test "only from 0 to 10 words may be revised" {
+  expect Options { max_revised_words: each(0..=10) }.problem() is none
+  expect Options { max_revised_words: each(-1, 11) }.problem()
+    == "the number of revised words must be from 0 to 10"
 }
 
 test "the largest options and the latest times don't overflow" {

@@ -1,27 +1,8 @@
 // Whole files in which people talk at once or a cue is empty, and what each has to give.
 
-import /captions { Cleaned, Options }
+import /captions { Options }
 import /webvtt/cue_text
-import /webvtt/reader
-import ./meetings { stamp }
-
-// A cue's start, end and text.
-type Block = (Int, Int, Text)
-
-fn clean(blocks: [Block], options: Options = Options {}) -> Cleaned {
-  cues = blocks.map(((start, end, text)) => "\n{stamp(start)} --> {stamp(end)}\n{text}\n")
-  captions.clean("WEBVTT\n{cues.join("")}", options)
-}
-
-fn transcript(cleaned: Cleaned) -> Text {
-  cleaned.turns.map(turn => "{turn.speaker}: {turn.text}").join(" | ")
-}
-
-fn written(cleaned: Cleaned) -> List<Block> {
-  reader.parse(cleaned.vtt).map(cue => {
-    (cue.start, cue.end, "<v {cue.words[0].speaker}>{cue.words.map(word => word.text).join(" ")}")
-  })
-}
+import ./blocks { Block, clean, transcript, written }
 
 fn interrupted_at(end: Int) -> List<Block> {
   [

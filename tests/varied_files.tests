@@ -51,17 +51,20 @@ fn model_overlap(sources: [Source], at: Size, voice: Voice, max_gap: Int) -> Int
 // A word that isn't overlap. It's on the source's screen until the last cue that repeats it ends.
 data Kept { said: Said, appears: Int, leaves: Int }
 
-fn model_words(unsorted: [Source], max_gap: Int) -> List<Kept> {
+fn model_words(unsorted: [Source], options: Options) -> List<Kept> {
+  max_gap = options.max_gap_ms
   sources = unsorted.filter(source => not source.words.is_empty()).sorted_by(source => source.start)
   var kept = List<Kept>()
   for at, source in sources {
     leaves = max(source.start, source.end)
     for voice in Voice.all {
+      own = source.words.filter(said => said.voice == voice)
       var repeats = model_overlap(sources, at, voice, max_gap)
       for edit word in reverse kept {
         if word.said.voice != voice or repeats == 0 { continue }
         word.leaves = max(word.leaves, leaves)
         repeats -= 1
+        if options.max_revised_words > 0 { word.said.token = own[repeats].token }
       }
     }
 
@@ -178,7 +181,7 @@ fn check_lateness(cues: [Written], words: [Kept]) {
 
 fn check_meeting(sources: [Source], options: Options) {
   cleaned = captions.clean(file_of(sources), options)
-  words = model_words(sources, options.max_gap_ms)
+  words = model_words(sources, options)
   cues = read_back(cleaned.vtt, words.map(word => word.said))
   check_lateness(cues, words)
   for at, cue in cues {
@@ -200,6 +203,16 @@ test "the whole result agrees with the model and the written file" (
   settings: Settings,
 ) {
   check_meeting(meeting.sources(), options_of(settings))
+}
+
+type Revised = Int where 1 <= it <= 10
+
+test "the whole result agrees with them when corrections are followed" (
+  meeting: Meeting,
+  settings: Settings,
+  max_revised_words: Revised,
+) {
+  check_meeting(meeting.sources(), Options { ..options_of(settings), max_revised_words })
 }
 
 type Rounds = Int where 2 <= it <= 12
@@ -224,5 +237,5 @@ test "every pair of spellings meets at a seam" {
     Draft { delay: 4, lag: 0, length: 3, words: [(0, 2), (0, 1)] },
   ]
   meeting = Meeting { voices: [Voice.ann; 3], tokens: [:bb, last, first], drafts }
-  check_meeting(meeting.sources(), Options {})
+  check_meeting(meeting.sources(), Options { max_revised_words: each(0, 3) })
 }

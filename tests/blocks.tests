@@ -1,0 +1,23 @@
+// Shorthand for the tests that spell out a whole file and its answer.
+
+import /captions { Cleaned, Options }
+import /webvtt/reader
+import ./meetings { stamp }
+
+// A cue's start, end and text.
+pub type Block = (Int, Int, Text)
+
+pub fn clean(blocks: [Block], options: Options = Options {}) -> Cleaned {
+  cues = blocks.map(((start, end, text)) => "\n{stamp(start)} --> {stamp(end)}\n{text}\n")
+  captions.clean("WEBVTT\n{cues.join("")}", options)
+}
+
+pub fn transcript(cleaned: Cleaned) -> Text {
+  cleaned.turns.map(turn => "{turn.speaker}: {turn.text}").join(" | ")
+}
+
+pub fn written(cleaned: Cleaned) -> List<Block> {
+  reader.parse(cleaned.vtt).map(cue => {
+    (cue.start, cue.end, "<v {cue.words[0].speaker}>{cue.words.map(word => word.text).join(" ")}")
+  })
+}
