@@ -3,7 +3,7 @@
 import ./cleanup/corrections
 import ./cleanup/deadlines
 import ./cleanup/layout { Caption, Limits }
-import ./cleanup/overlap { TrimmedCue }
+import ./cleanup/overlap { Reach, TrimmedCue }
 import ./cleanup/pace { Passage }
 import ./cleanup/schedule
 import ./cleanup/timing
@@ -72,7 +72,7 @@ export fn clean(file: [u8], options: Options) -> Cleaned fails ReadError {
 
   // Every word that was read is either kept or counted as dropped.
   claim if succeeds and reader.parse(file) returns cues {
-    overlap.kept_words(spoken(cues), options.max_gap_ms).size + result.dropped_words
+    overlap.kept_words(spoken(cues), reach_of(options)).size + result.dropped_words
       == cues.sum(cue => cue.words.size)
   }
 
@@ -85,7 +85,7 @@ export fn clean(file: [u8], options: Options) -> Cleaned fails ReadError {
   backward_cues = cues.count(cue => cue.end < cue.start)
   cues.retain(cue => not cue.words.is_empty())
 
-  var trimmed = overlap.remove(cues, options.max_gap_ms)
+  var trimmed = overlap.remove(cues, reach_of(options))
   proof sizes_add_up(trimmed)
   dropped_words = cues.sum(cue => cue.words.size) - trimmed.sum(cue => cue.words.size)
   if options.max_revised_words > 0 { corrections.apply(cues, edit trimmed) }
@@ -102,12 +102,16 @@ export fn clean(file: [u8], options: Options) -> Cleaned fails ReadError {
   }
 }
 
+fn reach_of(options: Options) -> Reach {
+  Reach { max_gap: options.max_gap_ms, max_revised: options.max_revised_words }
+}
+
 // The rules pass over a cue with no words, as if it weren't in the file.
 spec fn spoken(cues: [Cue]) -> [Cue] { cues.filter(cue => cue.words.size > 0) }
 
 // Rules 1 to 5 of NOTES.md, under the caller's options.
 spec fn keep_the_rules(captions: [Caption], cues: [Cue], options: Options) -> Bool {
-  layout.shown_words(captions) == overlap.kept_words(cues, options.max_gap_ms)
+  layout.shown_words(captions) == overlap.kept_words(cues, reach_of(options))
     and schedule.is_playable(captions)
     and every caption in captions {
       layout.has_one_voice(caption)

@@ -6,7 +6,8 @@
 import /speech { Cue, Speaker, Word }
 import ./overlap { TrimmedCue }
 
-// Gives each word its last spelling. `trimmed` is what `overlap.remove` made of the cues.
+// Gives each word its last spelling, and leaves the cues as if none had shown a withdrawn word,
+// even as a repeat. `trimmed` is what `overlap.remove` made of the cues.
 pub fn apply(cues: [Cue], edit trimmed: List<TrimmedCue>) {
   require trimmed.size == cues.size
 
@@ -19,7 +20,7 @@ type Sequel { replaced: Size, texts: List<Text> }
 
 // Corrects one cue, and records it as the sequel to its speakers' cues before it.
 fn correct(source: Cue, cue: TrimmedCue, edit sequels: Map<Speaker, Sequel>) -> TrimmedCue {
-  var spellings = Map<Speaker, List<Text>>()
+  var spellings = Map<Speaker, List<Text>>(), dropped = Map<Speaker, Size>()
   for speaker, words in source.words.group_by(word => word.speaker) {
     var texts = words.map(word => word.text)
     if sequels.get(speaker) is some(sequel) {
@@ -28,20 +29,27 @@ fn correct(source: Cue, cue: TrimmedCue, edit sequels: Map<Speaker, Sequel>) -> 
     }
 
     repeated = cue.dropped.get(speaker) else 0
-    spellings[speaker] = texts.split_off(repeated)
-    sequels[speaker] = Sequel { replaced: repeated, texts }
+    withdrawn = cue.withdrawn.get(speaker)?.size else 0
+
+    // Some of the repeats may have been withdrawn since, along with all of the new words.
+    spellings[speaker] = texts.split_off(min(repeated, texts.size))
+    if not texts.is_empty() { dropped[speaker] = texts.size }
+    sequels[speaker] = Sequel { replaced: repeated + withdrawn, texts }
   }
 
-  TrimmedCue { ..cue, words: respell(cue.words, spellings) }
+  TrimmedCue { ..cue, words: respell(cue.words, spellings), dropped }
 }
 
-// Gives each speaker's words their spellings, in order. A word keeps its own spacing, since a cue
-// that begins with it can't say whether it's attached to the one before.
+// Gives each speaker's words their spellings, in order. Those that are left over were withdrawn.
+// A word keeps its own spacing, since a cue that begins with it can't say if it's attached.
 fn respell(words: [Word], spellings: Map<Speaker, List<Text>>) -> List<Word> {
   var respelled = List<Word>(), seen = Map<Speaker, Int>()
   for word in words {
     texts = spellings.get(word.speaker) else panic("everyone in the cue has spellings")
-    respelled.push(Word { ..word, text: texts[seen.get(word.speaker) else 0] })
+    if texts.get(seen.get(word.speaker) else 0) is some(text) {
+      respelled.push(Word { ..word, text })
+    }
+
     seen.increment(word.speaker)
   }
 

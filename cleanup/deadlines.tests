@@ -1,8 +1,10 @@
 import /speech { Cue }
-import ./samples { cue }
+import ./samples { cue, default_reach }
 
 fn spans(cues: [Cue]) -> Text {
-  word_windows(overlap.remove(cues, 500)).map(window => "{window.opens}-{window.closes}").join(" ")
+  word_windows(overlap.remove(cues, default_reach))
+    .map(window => "{window.opens}-{window.closes}")
+    .join(" ")
 }
 
 test "a window runs from its cue's start until two seconds after its end" {

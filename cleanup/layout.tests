@@ -1,9 +1,9 @@
 import /speech { Cue }
 import ./overlap
-import ./samples { cue }
+import ./samples { cue, default_reach }
 
 fn captions_of(cues: [Cue], line_length: Int) -> List<Caption> {
-  lay_out(timing.time_words(overlap.remove(cues, 500)), Limits { line_length, lines: 2 })
+  lay_out(timing.time_words(overlap.remove(cues, default_reach)), Limits { line_length, lines: 2 })
 }
 
 // Shows a line break as "/", and a new caption as "|".

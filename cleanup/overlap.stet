@@ -2,47 +2,58 @@
 //
 // Each speaker in a cue is matched separately, against all that their last cue showed of them.
 // But once a cue has scrolled, the words below the part that moved up are new, whoever says them.
+// Where nothing matches, the cue may be a revision, which matches once a few words are withdrawn.
 
 import /speech { Cue, Millis, Speaker, Word }
+import ./revision
 import ./seam
 import ./spelling
 
-// A cue with only its new words. `dropped` says how many of each speaker's first words are gone.
-pub data TrimmedCue { start: Millis, end: Millis, words: List<Word>, dropped: Map<Speaker, Size> }
+// How far back a cue reaches: across what gap, and past how many of a speaker's last words.
+pub data Reach { max_gap: Millis, max_revised: Int }
 
-pub fn remove(cues: [Cue], max_gap: Millis) -> List<TrimmedCue> {
+// A cue with only its new words.
+pub data TrimmedCue {
+  start: Millis,
+  end: Millis,
+  words: List<Word>,
+  dropped: Map<Speaker, Size>,          // How many of each speaker's first words are gone.
+  withdrawn: Map<Speaker, List<Word>>,  // What it takes off the end of each one's latest cue.
+}
+
+pub fn remove(cues: [Cue], reach: Reach) -> List<TrimmedCue> {
   claim result.size == cues.size
   claim every at, cue in result { cue.words == remaining(cues[at].words, cue.dropped) }
-  claim every at, cue in result { drops_only_overlap(cues, at, cue.dropped, max_gap) }
+  claim every at, cue in result { drops_only_overlap(cues, at, cue.dropped, reach) }
 
   // All of the overlap is dropped, so the words that are kept are fixed by the cues and the gap.
-  claim every at, cue in result { drops_all_overlap(cues, at, cue.dropped, max_gap) }
-  claim result.flat_map(cue => cue.words) == kept_words(cues, max_gap)
+  claim every at, cue in result { drops_all_overlap(cues, at, cue.dropped, reach) }
+  claim result.flat_map(cue => cue.words) == kept_words(cues, reach)
 
   var trimmed = List<TrimmedCue>(), latest = Map<Speaker, Appearance>()
   for at, cue in cues {
     invariant trimmed.size == at and is_history(latest, cues, at)
 
-    dropped = count_overlaps(cues, at, edit latest, max_gap)
+    (dropped, withdrawn) = count_overlaps(cues, at, edit latest, reach)
     words = without_first(cue.words, dropped)
-    proof remaining_are_new(cues, at, cue.words, dropped, max_gap)
-    trimmed.push(TrimmedCue { start: cue.start, end: cue.end, words, dropped })
+    proof remaining_are_new(cues, at, cue.words, dropped, reach)
+    trimmed.push(TrimmedCue { start: cue.start, end: cue.end, words, dropped, withdrawn })
   }
 
   trimmed
 }
 
 // All the words of a meeting that aren't overlap, in order.
-pub spec fn kept_words(cues: [Cue], max_gap: Int) -> [Word] {
-  range_list(0, cues.size).flat_map(at => new_words(cues, at, cues[at].words, max_gap))
+pub spec fn kept_words(cues: [Cue], reach: Reach) -> [Word] {
+  range_list(0, cues.size).flat_map(at => new_words(cues, at, cues[at].words, reach))
 }
 
 // Those of `words` that aren't overlap, where `words` is the start of the cue at `at`.
-spec fn new_words(cues: [Cue], at: Int, words: [Word], max_gap: Int) -> [Word] {
+spec fn new_words(cues: [Cue], at: Int, words: [Word], reach: Reach) -> [Word] {
   last = words.last() else return []
   before = words[..words.size - 1]
-  is_new = said_by(before, last.speaker).size >= repeated_count(cues, at, last.speaker, max_gap)
-  new_words(cues, at, before, max_gap) + if is_new { [last] } else { [] }
+  is_new = said_by(before, last.speaker).size >= repeated_count(cues, at, last.speaker, reach)
+  new_words(cues, at, before, reach) + if is_new { [last] } else { [] }
 }
 
 proof fn remaining_are_new(
@@ -50,10 +61,10 @@ proof fn remaining_are_new(
   at: Int,
   words: [Word],
   dropped: Map<Speaker, Size>,
-  max_gap: Int,
+  reach: Reach,
 ) {
-  require drops_all_overlap(cues, at, dropped, max_gap)
-  claim remaining(words, dropped) == new_words(cues, at, words, max_gap)
+  require drops_all_overlap(cues, at, dropped, reach)
+  claim remaining(words, dropped) == new_words(cues, at, words, reach)
 }
 
 // The words that are left, in order, once each speaker's first few are dropped.
@@ -72,10 +83,10 @@ spec fn drops_only_overlap(
   cues: [Cue],
   at: Int,
   dropped: Map<Speaker, Size>,
-  max_gap: Int,
+  reach: Reach,
 ) -> Bool {
   every speaker, count in dropped {
-    any earlier in 0..at { repeats_end(cues, earlier, at, speaker, count, max_gap) }
+    any earlier in 0..at { repeats_end(cues, earlier, at, speaker, count, reach) }
   }
 }
 
@@ -86,11 +97,11 @@ spec fn repeats_end(
   at: Int,
   speaker: Speaker,
   count: Int,
-  max_gap: Int,
+  reach: Reach,
 ) -> Bool {
   at < cues.size
     and is_latest(cues, earlier, at, speaker)
-    and cues[at].start - cues[earlier].end <= allowed_gap(earlier, at, max_gap)
+    and cues[at].start - cues[earlier].end <= allowed_gap(earlier, at, reach.max_gap)
     and seam.overlaps(
       said_by(cues[earlier].words, speaker).map(word => spelling.match_key(word.text)),
       said_by(cues[at].words, speaker).map(word => spelling.match_key(word.text)),
@@ -103,34 +114,34 @@ spec fn allowed_gap(earlier: Int, later: Int, max_gap: Int) -> Int {
   if earlier + 1 == later { max_gap } else { min(max_gap, 100) }
 }
 
-spec fn drops_all_overlap(cues: [Cue], at: Int, dropped: Map<Speaker, Size>, max_gap: Int) -> Bool {
+spec fn drops_all_overlap(cues: [Cue], at: Int, dropped: Map<Speaker, Size>, reach: Reach) -> Bool {
   every speaker: Speaker {
-    (dropped.get(speaker) else 0) == repeated_count(cues, at, speaker, max_gap)
+    (dropped.get(speaker) else 0) == repeated_count(cues, at, speaker, reach)
   }
 }
 
 // How many of a speaker's first words in a cue are overlap.
-spec fn repeated_count(cues: [Cue], at: Int, speaker: Speaker, max_gap: Int) -> Int {
+spec fn repeated_count(cues: [Cue], at: Int, speaker: Speaker, reach: Reach) -> Int {
   opaque  // Most proofs only compare this count, and needn't show that its calls return.
 
   cue = cues.get(at) else return 0
   earlier = cues[..at].find_last_where(each => speaks(each, speaker)) else return 0
-  if cue.start > cues[earlier].end + allowed_gap(earlier, at, max_gap) { return 0 }
+  if cue.start > cues[earlier].end + allowed_gap(earlier, at, reach.max_gap) { return 0 }
 
-  repeatable = cue.words[..repeatable_count(cues, at)]
+  scrolled = scrolled_count(cues, at)
+  repeatable = if scrolled > 0 { cue.words[..scrolled] } else { cue.words }
   matched_count(said_by(cues[earlier].words, speaker), said_by(repeatable, speaker))
 }
 
-// How many of a cue's first words can be overlap: those that scrolled, or else all of them.
-spec fn repeatable_count(cues: [Cue], at: Int) -> Int {
+// How many of a cue's first words scrolled up from the one before.
+spec fn scrolled_count(cues: [Cue], at: Int) -> Int {
   cue = cues.get(at) else return 0
-  above = cues.get(at - 1) else return cue.words.size
-  size = seam.longest_up_to(
+  above = cues.get(at - 1) else return 0
+  seam.longest_up_to(
     above.words.map(word => (word.speaker, spelling.match_key(word.text))),
     cue.words.map(word => (word.speaker, spelling.match_key(word.text))),
     cue.words.size,
   )
-  if size == 0 { cue.words.size } else { size }
 }
 
 // The longest match, unless that's one word that ended a longer cue's sentence and was rewritten.
@@ -178,30 +189,40 @@ spec fn is_up_to_date(
   }
 }
 
-// Counts the words that each speaker repeats in a cue, and records it as their latest.
+// Counts the words that each speaker repeats in a cue, finds those that they withdraw, and records
+// it as their latest.
 fn count_overlaps(
   cues: [Cue],
   at: Size,
   edit latest: Map<Speaker, Appearance>,
-  max_gap: Millis,
-) -> Map<Speaker, Size> {
+  reach: Reach,
+) -> (Map<Speaker, Size>, Map<Speaker, List<Word>>) {
   require at < cues.size
   proved require is_history(latest, cues, at)
   claim is_history(latest, cues, at + 1)
-  claim drops_only_overlap(cues, at, result, max_gap)
-  claim drops_all_overlap(cues, at, result, max_gap)
+  claim drops_only_overlap(cues, at, result.0, reach)
+  claim drops_all_overlap(cues, at, result.0, reach)
 
-  var dropped = Map<Speaker, Size>()
-  repeatable = cues[at].words[..repeatable_size(cues, at)].group_by(word => word.speaker)
+  var dropped = Map<Speaker, Size>(), withdrawn = Map<Speaker, List<Word>>()
+  scrolled = scrolled_size(cues, at)
+  max_revised = if scrolled > 0 { 0 } else { reach.max_revised }
+  top = if scrolled > 0 { cues[at].words[..scrolled] } else { cues[at].words[..] }
+  repeatable = top.group_by(word => word.speaker)
   for speaker, words in repeatable {
     invariant every other: Speaker {
       (dropped.get(other) else 0)
-        == if _rest.has(other) { 0 } else { repeated_count(cues, at, other, max_gap) }
+        == if _rest.has(other) { 0 } else { repeated_count(cues, at, other, reach) }
     }
 
-    if latest.get(speaker) is some(last) and adjoins(cues, last.cue, at, max_gap) {
-      count = overlap_size(last.words, words)
-      prove repeats_end(cues, last.cue, at, speaker, count, max_gap)
+    if latest.get(speaker) is some(last) and adjoins(cues, last.cue, at, reach.max_gap) {
+      var count = overlap_size(last.words, words)
+      if count == 0 and revision.find(last.words, words, max_revised) is some(size) {
+        kept = last.words.size - size
+        withdrawn[speaker] = last.words[kept..]
+        count = overlap_size(last.words[..kept], words)
+      }
+
+      prove repeats_end(cues, last.cue, at, speaker, count, reach)
       if count > 0 { dropped[speaker] = count }
     }
   }
@@ -216,20 +237,18 @@ fn count_overlaps(
     latest[speaker] = Appearance { cue: at, words }
   }
 
-  dropped
+  (dropped, withdrawn)
 }
 
 // A cue has scrolled if it begins with the end of the one before, speakers and all. So when
 // "Yes." "Sure?" becomes "Sure?" "Yes.", the first answer has left the screen, and this one is new.
-fn repeatable_size(cues: [Cue], at: Size) -> Size {
+fn scrolled_size(cues: [Cue], at: Size) -> Size {
   require at < cues.size
-  claim result == repeatable_count(cues, at) and result <= cues[at].words.size
+  claim result == scrolled_count(cues, at) and result <= cues[at].words.size
 
-  words = cues[at].words
-  if at == 0 { return words.size }
+  if at == 0 { return 0 }
 
-  scrolled = seam.longest(cues[at - 1].words.map(voiced_key), words.map(voiced_key))
-  if scrolled > 0 { scrolled } else { words.size }
+  seam.longest(cues[at - 1].words.map(voiced_key), cues[at].words.map(voiced_key))
 }
 
 fn voiced_key(word: Word) -> (Speaker, Text) { (word.speaker, spelling.match_key(word.text)) }

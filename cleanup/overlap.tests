@@ -1,7 +1,7 @@
-import ./samples { cue }
+import ./samples { cue, default_reach }
 
 fn kept(cues: [Cue]) -> Text {
-  remove(cues, 500).map(each => speech.join_words(each.words)).join("|")
+  remove(cues, default_reach).map(each => speech.join_words(each.words)).join("|")
 }
 
 // What's kept of cues that follow each other with no gaps.

@@ -1,7 +1,7 @@
-import ./samples { cue }
+import ./samples { cue, default_reach }
 
 fn times(cues: [Cue]) -> Text {
-  words = time_words(overlap.remove(cues, 500))
+  words = time_words(overlap.remove(cues, default_reach))
   words.map(timed => "{timed.word.text}:{timed.start}-{timed.end}").join(" ")
 }
 

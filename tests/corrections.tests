@@ -10,6 +10,113 @@ fn ann(earlier: Str, later: Str) -> List<Block> {
   [(0, 2000, "<v Ann>{earlier}"), (2000, 4000, "<v Ann>{later}")]
 }
 
+test "a revised word gives way to its correction" {
+  cleaned = clean(ann("we should shift", "we should ship on Friday"), following)
+  expect written(cleaned) == [(0, 4000, "<v Ann>we should ship on Friday")]
+  expect cleaned.dropped_words == 2
+}
+
+test "both versions are kept by default, or if the cues don't adjoin" {
+  (start, options) = each((2000, Options {}), (2501, following))
+  cleaned = clean(
+    [(0, 2000, "<v Ann>we should shift"), (start, 4000, "<v Ann>we should ship on Friday")],
+    options,
+  )
+  expect transcript(cleaned) == "Ann: we should shift we should ship on Friday"
+  expect cleaned.dropped_words == 0
+}
+
+const misheard: List<Block> = [
+  (0, 1000, "<v Ann>it is hard to wreck"),
+  (1000, 2000, "<v Ann>is hard to wreck a nice"),
+  (2000, 4000, "<v Ann>hard to recognize speech"),
+]
+
+test "words are withdrawn even if several cues showed them" {
+  cleaned = clean(misheard, following)
+  expect written(cleaned) == [(0, 4000, "<v Ann>it is hard to recognize speech")]
+  expect cleaned.dropped_words == 6
+}
+
+test "no more words are withdrawn than the option allows" {
+  cleaned = clean(misheard, Options { max_revised_words: 2 })
+  expect transcript(cleaned) == "Ann: it is hard to wreck a nice hard to recognize speech"
+  expect cleaned.dropped_words == 4
+}
+
+test "a finished sentence, or a match of one word, is no revision" {
+  (earlier, later) = each(
+    ("We can ship.", "We can wait."),
+    ("We can ship. So", "We can wait."),
+    ("we shoot", "we should go"),
+  )
+  cleaned = clean(ann(earlier, later), following)
+  expect transcript(cleaned) == "Ann: {earlier} {later}"
+  expect cleaned.dropped_words == 0
+}
+
+test "whether a word ends a sentence goes by the earlier cue, and no older one" {
+  blocks = ann("we can ship.", "we can ship") + [(4000, 5000, "<v Ann>we can wait")]
+  expect transcript(clean(blocks, following)) == "Ann: we can wait"
+}
+
+test "one word of overlap rules out a revision" {
+  cleaned = clean(ann("the cat and the", "the cat and a dog"), following)
+  expect transcript(cleaned) == "Ann: the cat and the cat and a dog"
+}
+
+test "the fewest words are withdrawn" {
+  cleaned = clean(ann("go on go on uh", "go on please"), following)
+  expect transcript(cleaned) == "Ann: go on go on please"
+  expect cleaned.dropped_words == 2
+}
+
+test "a word may be withdrawn with nothing in its place" {
+  cleaned = clean(ann("we should um", "we should"), following)
+  expect written(cleaned) == [(0, 4000, "<v Ann>we should")]
+  expect cleaned.dropped_words == 2
+}
+
+test "a correction can be withdrawn in its turn" {
+  blocks: List<Block> = [
+    (0, 1000, "<v Ann>we should sh"),
+    (1000, 2000, "<v Ann>we should shift"),
+    (2000, 4000, "<v Ann>we should ship it"),
+  ]
+  cleaned = clean(blocks, Options { max_revised_words: 1 })
+  expect written(cleaned) == [(0, 4000, "<v Ann>we should ship it")]
+  expect cleaned.dropped_words == 4
+}
+
+test "a revision reaches around someone else's cue" {
+  blocks: List<Block> = [
+    (0, 2000, "<v Ann>we should shift"),
+    (1000, 1500, "<v Bob>Right."),
+    (2000, 4000, "<v Ann>we should ship on Friday"),
+  ]
+  cleaned = clean(blocks, following)
+  expect written(cleaned) == [
+    (0, 2000, "<v Ann>we should"),
+    (1000, 1500, "<v Bob>Right."),
+    (2000, 4000, "<v Ann>ship on Friday"),
+  ]
+  expect cleaned.dropped_words == 2
+}
+
+test "a cue that has scrolled revises nothing" {
+  blocks: List<Block> = [
+    (0, 2000, "<v Ann>we can ship</v>\n<v Bob>Really?</v>"),
+    (2000, 4000, "<v Bob>Really?</v>\n<v Ann>we can wait</v>"),
+  ]
+  cleaned = clean(blocks, following)
+  expect written(cleaned) == [
+    (0, 1500, "<v Ann>we can ship"),
+    (1500, 2000, "<v Bob>Really?"),
+    (2000, 4000, "<v Ann>we can wait"),
+  ]
+  expect cleaned.dropped_words == 1
+}
+
 test "punctuation that arrives late is written, but only if corrections are followed" {
   blocks = ann("can we ship", "Can we ship? Not yet.")
   cleaned = clean(blocks, following)

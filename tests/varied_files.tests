@@ -21,62 +21,99 @@ fn options_of(settings: Settings) -> Options {
   }
 }
 
-// The part of a cue that scrolled up from the one before, or all of it if nothing did.
-fn model_repeatable(sources: [Source], at: Size) -> [Said] {
+// How many of a cue's first words scrolled up from the one before.
+fn model_scrolled(sources: [Source], at: Size) -> Int {
   above = sources[at - 1].words.map(said => (said.voice, said.token.word))
   now = sources[at].words.map(said => (said.voice, said.token.word))
   for size in reverse 1..=min(above.size, now.size) {
-    if above.last_items(size) == now[..size] { return sources[at].words[..size] }
+    if above.last_items(size) == now[..size] { return size }
   }
 
-  sources[at].words
+  0
 }
 
-fn model_overlap(sources: [Source], at: Size, voice: Voice, max_gap: Int) -> Int {
-  earlier = sources[..at].find_last_where(source => source.words.any(said => said.voice == voice))
-    else return 0
-  allowed_gap = if earlier == at - 1 { max_gap } else { min(max_gap, 100) }
-  if sources[at].start > sources[earlier].end + allowed_gap { return 0 }
-
-  before = sources[earlier].words.filter(said => said.voice == voice).map(said => said.token)
-  now = model_repeatable(sources, at).filter(said => said.voice == voice).map(said => said.token)
-  (ending, opening) = (before.map(token => token.word), now.map(token => token.word))
+fn model_match(before: [Said], now: [Said]) -> Int {
+  (ending, opening) = (before.map(said => said.token.word), now.map(said => said.token.word))
   var size = min(before.size, now.size)
   while ending.last_items(size) != opening.first_items(size) { size -= 1 }
+  if size != 1 or before.size == 1 { return size }
 
-  last = before[before.size - 1]
-  if size == 1 and before.size > 1 and last.ends_sentence and last != now[0] { 0 } else { size }
+  last = before[before.size - 1].token
+  if last.ends_sentence and last != now[0].token { 0 } else { 1 }
+}
+
+// How a speaker's words in a cue carry on from their latest cue.
+data Seam { repeats: Int = 0, withdrawn: List<Said> = [] }
+
+fn model_seam(sources: [Source], at: Size, voice: Voice, options: Options) -> Seam {
+  earlier = sources[..at].find_last_where(source => source.words.any(said => said.voice == voice))
+    else return Seam {}
+  allowed_gap = if earlier == at - 1 { options.max_gap_ms } else { min(options.max_gap_ms, 100) }
+  if sources[at].start > sources[earlier].end + allowed_gap { return Seam {} }
+
+  before = sources[earlier].words.filter(said => said.voice == voice)
+  scrolled = model_scrolled(sources, at)
+  repeatable = if scrolled > 0 { sources[at].words[..scrolled] } else { sources[at].words[..] }
+  now = repeatable.filter(said => said.voice == voice)
+  overlap = model_match(before, now)
+  if overlap > 0 or scrolled > 0 { return Seam { repeats: overlap } }
+
+  for size in 1..=min(options.max_revised_words, before.size) {
+    seam = Seam {
+      repeats: model_match(before[..before.size - size], now),
+      withdrawn: before.last_items(size),
+    }
+
+    if seam.repeats >= 2 and not seam.withdrawn.any(said => said.token.ends_sentence) {
+      return seam
+    }
+  }
+
+  Seam {}
 }
 
 // A word that isn't overlap. It's on the source's screen until the last cue that repeats it ends.
 data Kept { said: Said, appears: Int, leaves: Int }
 
-fn model_words(unsorted: [Source], options: Options) -> List<Kept> {
-  max_gap = options.max_gap_ms
+// The meeting so far, as a reader who corrects it cue by cue would have it.
+data Model { words: List<Kept> = [], dropped: Int = 0 }
+
+fn model_of(unsorted: [Source], options: Options) -> Model {
   sources = unsorted.filter(source => not source.words.is_empty()).sorted_by(source => source.start)
-  var kept = List<Kept>()
+  var model = Model {}
   for at, source in sources {
     leaves = max(source.start, source.end)
-    for voice in Voice.all {
-      own = source.words.filter(said => said.voice == voice)
-      var repeats = model_overlap(sources, at, voice, max_gap)
-      for edit word in reverse kept {
-        if word.said.voice != voice or repeats == 0 { continue }
-        word.leaves = max(word.leaves, leaves)
-        repeats -= 1
-        if options.max_revised_words > 0 { word.said.token = own[repeats].token }
-      }
-    }
-
     for i, said in source.words {
+      seam = model_seam(sources, at, said.voice, options)
       rank = source.words[..i].count(other => other.voice == said.voice)
-      if rank >= model_overlap(sources, at, said.voice, max_gap) {
-        kept.push(Kept { said, appears: source.start, leaves })
+      if rank == 0 {
+        for _ in seam.withdrawn { _ = model.words.remove(model.position(said.voice, 1)) }
       }
+
+      if rank >= seam.repeats {
+        model.words.push(Kept { said, appears: source.start, leaves })
+        continue
+      }
+
+      model.dropped += 1
+      position = model.position(said.voice, seam.repeats - rank)
+      edit word = model.words[position]
+      word.leaves = max(word.leaves, leaves)
+      if options.max_revised_words > 0 { word.said.token = said.token }
     }
   }
 
-  kept
+  model
+}
+
+// Where a speaker's word is, counting back from 1 for their last.
+fn Model.position(self, voice: Voice, back: Int) -> Size {
+  var at = @words.size
+  for _ in 0..back {
+    at = @words[..at].find_last_where(word => word.said.voice == voice) else panic("it was said")
+  }
+
+  at
 }
 
 // A cue of the written file.
@@ -181,7 +218,8 @@ fn check_lateness(cues: [Written], words: [Kept]) {
 
 fn check_meeting(sources: [Source], options: Options) {
   cleaned = captions.clean(file_of(sources), options)
-  words = model_words(sources, options)
+  model = model_of(sources, options)
+  words = model.words
   cues = read_back(cleaned.vtt, words.map(word => word.said))
   check_lateness(cues, words)
   for at, cue in cues {
@@ -194,7 +232,7 @@ fn check_meeting(sources: [Source], options: Options) {
 
   expect cleaned.turns == model_turns(cues)
   expect cleaned.fast_passages == model_passages(cues, options.max_chars_per_second)
-  expect cleaned.dropped_words == sources.sum(source => source.words.size) - words.size
+  expect cleaned.dropped_words == model.dropped
   expect cleaned.backward_cues == sources.count(source => source.end < source.start)
 }
 
