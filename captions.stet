@@ -1,6 +1,6 @@
 // Turns rolling WebVTT meeting captions into steady ones, divided by speaker.
 
-import ./cleanup/corrections
+import ./cleanup/corrections { Revision }
 import ./cleanup/deadlines
 import ./cleanup/layout { Caption, Limits }
 import ./cleanup/overlap { Reach, TrimmedCue }
@@ -26,6 +26,7 @@ pub data Cleaned {
   vtt: Text,
   turns: List<Turn>,
   fast_passages: List<Passage>,
+  revisions: List<Revision>,
   dropped_words: Int,
   backward_cues: Int,  // These ended before they started, so their words' times are a guess.
 }
@@ -88,6 +89,7 @@ export fn clean(file: [u8], options: Options) -> Cleaned fails ReadError {
   var trimmed = overlap.remove(cues, reach_of(options))
   proof sizes_add_up(trimmed)
   dropped_words = cues.sum(cue => cue.words.size) - trimmed.sum(cue => cue.words.size)
+  revisions = corrections.list_revisions(trimmed)
   if options.max_revised_words > 0 { corrections.apply(cues, edit trimmed) }
 
   limits = Limits { line_length: options.max_line_length, lines: options.max_lines }
@@ -97,6 +99,7 @@ export fn clean(file: [u8], options: Options) -> Cleaned fails ReadError {
     vtt: writer.write(captions),
     turns: captions.chunks_by(caption => caption.speaker).map(turn_of),
     fast_passages: pace.fast_passages(captions, options.max_chars_per_second),
+    revisions,
     dropped_words,
     backward_cues,
   }

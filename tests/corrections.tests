@@ -1,6 +1,6 @@
 // Whole files in which the recognizer changes its mind, and what each has to give.
 
-import /captions { Options }
+import /captions { Cleaned, Options }
 import ./blocks { Block, clean, transcript, written }
 
 const following = Options { max_revised_words: 3 }
@@ -10,10 +10,15 @@ fn ann(earlier: Str, later: Str) -> List<Block> {
   [(0, 2000, "<v Ann>{earlier}"), (2000, 4000, "<v Ann>{later}")]
 }
 
+fn listed(cleaned: Cleaned) -> List<(Text, Int, Text, Text)> {
+  cleaned.revisions.map(each => (each.speaker, each.start_ms, each.withdrawn, each.replacement))
+}
+
 test "a revised word gives way to its correction" {
   cleaned = clean(ann("we should shift", "we should ship on Friday"), following)
   expect written(cleaned) == [(0, 4000, "<v Ann>we should ship on Friday")]
   expect cleaned.dropped_words == 2
+  expect listed(cleaned) == [("Ann", 2000, "shift", "ship on Friday")]
 }
 
 test "both versions are kept by default, or if the cues don't adjoin" {
@@ -24,6 +29,7 @@ test "both versions are kept by default, or if the cues don't adjoin" {
   )
   expect transcript(cleaned) == "Ann: we should shift we should ship on Friday"
   expect cleaned.dropped_words == 0
+  expect cleaned.revisions.is_empty()
 }
 
 const misheard: List<Block> = [
@@ -36,12 +42,14 @@ test "words are withdrawn even if several cues showed them" {
   cleaned = clean(misheard, following)
   expect written(cleaned) == [(0, 4000, "<v Ann>it is hard to recognize speech")]
   expect cleaned.dropped_words == 6
+  expect listed(cleaned) == [("Ann", 2000, "wreck a nice", "recognize speech")]
 }
 
 test "no more words are withdrawn than the option allows" {
   cleaned = clean(misheard, Options { max_revised_words: 2 })
   expect transcript(cleaned) == "Ann: it is hard to wreck a nice hard to recognize speech"
   expect cleaned.dropped_words == 4
+  expect cleaned.revisions.is_empty()
 }
 
 test "a finished sentence, or a match of one word, is no revision" {
@@ -53,6 +61,7 @@ test "a finished sentence, or a match of one word, is no revision" {
   cleaned = clean(ann(earlier, later), following)
   expect transcript(cleaned) == "Ann: {earlier} {later}"
   expect cleaned.dropped_words == 0
+  expect cleaned.revisions.is_empty()
 }
 
 test "whether a word ends a sentence goes by the earlier cue, and no older one" {
@@ -69,12 +78,14 @@ test "the fewest words are withdrawn" {
   cleaned = clean(ann("go on go on uh", "go on please"), following)
   expect transcript(cleaned) == "Ann: go on go on please"
   expect cleaned.dropped_words == 2
+  expect listed(cleaned) == [("Ann", 2000, "uh", "please")]
 }
 
 test "a word may be withdrawn with nothing in its place" {
   cleaned = clean(ann("we should um", "we should"), following)
   expect written(cleaned) == [(0, 4000, "<v Ann>we should")]
   expect cleaned.dropped_words == 2
+  expect listed(cleaned) == [("Ann", 2000, "um", "")]
 }
 
 test "a correction can be withdrawn in its turn" {
@@ -86,6 +97,7 @@ test "a correction can be withdrawn in its turn" {
   cleaned = clean(blocks, Options { max_revised_words: 1 })
   expect written(cleaned) == [(0, 4000, "<v Ann>we should ship it")]
   expect cleaned.dropped_words == 4
+  expect listed(cleaned) == [("Ann", 1000, "sh", "shift"), ("Ann", 2000, "shift", "ship it")]
 }
 
 test "a revision reaches around someone else's cue" {
@@ -101,6 +113,7 @@ test "a revision reaches around someone else's cue" {
     (2000, 4000, "<v Ann>ship on Friday"),
   ]
   expect cleaned.dropped_words == 2
+  expect listed(cleaned) == [("Ann", 2000, "shift", "ship on Friday")]
 }
 
 test "a cue that has scrolled revises nothing" {
@@ -115,6 +128,25 @@ test "a cue that has scrolled revises nothing" {
     (2000, 4000, "<v Ann>we can wait"),
   ]
   expect cleaned.dropped_words == 1
+  expect cleaned.revisions.is_empty()
+}
+
+test "one cue's revisions are listed in the order that its speakers first appear" {
+  blocks: List<Block> = [
+    (0, 2000, "<v Ann>we should shift<v Bob>I can sea"),
+    (2000, 4000, "<v Bob>I<v Ann>we should ship<v Bob>can see<v Ann>it"),
+  ]
+  cleaned = clean(blocks, following)
+  expect transcript(cleaned) == "Ann: we should | Bob: I can | Ann: ship | Bob: see | Ann: it"
+  expect listed(cleaned) == [("Bob", 2000, "sea", "see"), ("Ann", 2000, "shift", "ship it")]
+}
+
+test "a revision quotes its own two cues, however others spell the words" {
+  blocks = ann("we should shift", "we should SHIFT,")
+    + [(4000, 5000, "<v Ann>we should ship"), (5000, 6000, "<v Ann>should Ship!")]
+  cleaned = clean(blocks, following)
+  expect transcript(cleaned) == "Ann: we should Ship!"
+  expect listed(cleaned) == [("Ann", 4000, "SHIFT,", "ship")]
 }
 
 test "punctuation that arrives late is written, but only if corrections are followed" {
@@ -123,6 +155,7 @@ test "punctuation that arrives late is written, but only if corrections are foll
   expect written(cleaned) == [(0, 4000, "<v Ann>Can we ship? Not yet.")]
   expect cleaned.dropped_words == 3
   expect transcript(clean(blocks)) == "Ann: can we ship Not yet."
+  expect cleaned.revisions.is_empty()
 }
 
 test "lines and reading speed go by the last spelling" {

@@ -3,6 +3,7 @@
 // in one of its helpers can't be in the model too.
 
 import /captions { Options, Turn }
+import /cleanup/corrections { Revision }
 import /cleanup/pace { Passage }
 import ./meetings {
   Draft, Meeting, Pick, Said, Source, Tick, Token, Voice, escaped, file_of, stamp, text_of,
@@ -76,7 +77,7 @@ fn model_seam(sources: [Source], at: Size, voice: Voice, options: Options) -> Se
 data Kept { said: Said, appears: Int, leaves: Int }
 
 // The meeting so far, as a reader who corrects it cue by cue would have it.
-data Model { words: List<Kept> = [], dropped: Int = 0 }
+data Model { words: List<Kept> = [], dropped: Int = 0, revisions: List<Revision> = [] }
 
 fn model_of(unsorted: [Source], options: Options) -> Model {
   sources = unsorted.filter(source => not source.words.is_empty()).sorted_by(source => source.start)
@@ -86,8 +87,14 @@ fn model_of(unsorted: [Source], options: Options) -> Model {
     for i, said in source.words {
       seam = model_seam(sources, at, said.voice, options)
       rank = source.words[..i].count(other => other.voice == said.voice)
-      if rank == 0 {
+      if rank == 0 and not seam.withdrawn.is_empty() {
         for _ in seam.withdrawn { _ = model.words.remove(model.position(said.voice, 1)) }
+        model.revisions.push(Revision {
+          speaker: said.voice.speaker,
+          start_ms: source.start,
+          withdrawn: text_of(seam.withdrawn),
+          replacement: text_of(source.words.filter(own => own.voice == said.voice)[seam.repeats..]),
+        })
       }
 
       if rank >= seam.repeats {
@@ -232,7 +239,7 @@ fn check_meeting(sources: [Source], options: Options) {
 
   expect cleaned.turns == model_turns(cues)
   expect cleaned.fast_passages == model_passages(cues, options.max_chars_per_second)
-  expect cleaned.dropped_words == model.dropped
+  expect cleaned.dropped_words == model.dropped and cleaned.revisions == model.revisions
   expect cleaned.backward_cues == sources.count(source => source.end < source.start)
 }
 
