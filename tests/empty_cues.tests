@@ -15,6 +15,7 @@ test "a meeting gives the same result with empty cues as without them" (
   meeting: Meeting,
   silences: [(Silence, Tick, Tick); 3],
   gap: Tick,
+  max_revised_words: Tick,
 ) {
   spoken = meeting.sources().filter(source => not source.words.is_empty())
   var file = "WEBVTT\n", backward = 0
@@ -28,7 +29,7 @@ test "a meeting gives the same result with empty cues as without them" (
     file.add(file_of([source]).trim_prefix("WEBVTT\n"))
   }
 
-  options = Options { max_gap_ms: gap * 250 }
+  options = Options { max_gap_ms: gap * 250, max_revised_words }
   plain = captions.clean(file_of(spoken), options)
   expect captions.clean(file, options)
     == Cleaned { ..plain, backward_cues: plain.backward_cues + backward }

@@ -43,8 +43,9 @@ test "a meeting looks the same with invisible marks as without them" (
   meeting: Meeting,
   marks: [Mark; 5],
   width: Tick,
+  max_revised_words: Tick,
 ) {
-  options = Options { max_line_length: 2 + width * 3, max_chars_per_second: 5 }
+  options = Options { max_line_length: 2 + width * 3, max_chars_per_second: 5, max_revised_words }
   plain = captions.clean(marked_file(meeting.sources(), [Mark.absent; 5]), options)
   marked = captions.clean(marked_file(meeting.sources(), marks), options)
   expect unmarked(marked.vtt) == plain.vtt and marked.dropped_words == plain.dropped_words

@@ -260,6 +260,28 @@ test "the whole result agrees with them when corrections are followed" (
   check_meeting(meeting.sources(), Options { ..options_of(settings), max_revised_words })
 }
 
+// A draft's words follow the last cue's, once a few are gone from each end of that.
+data Edit { taken_back: Pick, scrolled: Pick, draft: Draft }
+
+// Unrelated cues seldom share two words, so these have far more revisions, and chains of them.
+test "the whole result agrees with them when each cue is an edit of the last" (
+  voices: [Voice; 3],
+  tokens: [Token; 3],
+  edits: List<Edit>,
+  settings: Settings,
+  max_revised_words: Revised,
+) {
+  var drafts = List<Draft>(), words: List<(Pick, Pick)> = [(0, 0), (0, 1)]
+  for each in edits {
+    kept = words.first_items(max(2, words.size - each.taken_back))
+    words = kept.last_items(max(2, kept.size - each.scrolled)) + each.draft.words.first_items(3)
+    drafts.push(Draft { ..each.draft, words })
+  }
+
+  sources = Meeting { voices, tokens, drafts }.sources()
+  check_meeting(sources, Options { ..options_of(settings), max_revised_words })
+}
+
 type Rounds = Int where 2 <= it <= 12
 
 // A few cues over and over, on one short line, let any delay build up.
