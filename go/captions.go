@@ -28,6 +28,7 @@ type Options struct {
 	MaxLines          int           // in one cue
 	MaxCharsPerSecond int           // a faster cue is listed
 	MaxGap            time.Duration // cues that are further apart don't adjoin
+	MaxRevisedWords   int           // that one revision may withdraw, up to 10, or 0 to follow no corrections
 	MaxMemory         uint64        // the bytes that one call may use, or 0 for no limit
 }
 
@@ -36,6 +37,7 @@ type Result struct {
 	VTT          string
 	Turns        []Turn
 	FastPassages []Passage
+	Revisions    []Revision
 	DroppedWords int
 	BackwardCues int // these ended before they started, so their words' times are a guess
 }
@@ -56,6 +58,14 @@ type Passage struct {
 	Text              string
 }
 
+// Revision is a cue that took back the last words of its speaker's cue before.
+type Revision struct {
+	Speaker     string
+	StartMs     int64  // of the later cue
+	Withdrawn   string // as the earlier cue shows them
+	Replacement string // the speaker's words after the match, as the later cue shows them, if any
+}
+
 // ReadError says why a file was refused.
 type ReadError struct {
 	Line   int // counted from 1
@@ -71,7 +81,7 @@ var ErrBadOptions = errors.New("bad options")
 var ErrTooLarge = errors.New("the file needs more memory than MaxMemory or the machine allows")
 
 // DefaultOptions returns two lines of 42 characters, 20 characters a second, a gap of half a
-// second, and no limit on memory.
+// second, no corrections, and no limit on memory.
 func DefaultOptions() Options {
 	defaults := C.captions_default_options()
 	return Options{
@@ -79,6 +89,7 @@ func DefaultOptions() Options {
 		MaxLines:          int(defaults.max_lines),
 		MaxCharsPerSecond: int(defaults.max_chars_per_second),
 		MaxGap:            time.Duration(defaults.max_gap_ms) * time.Millisecond,
+		MaxRevisedWords:   int(defaults.max_revised_words),
 	}
 }
 
@@ -100,6 +111,7 @@ func Clean(file []byte, options Options) (*Result, error) {
 		max_lines:            C.int64_t(options.MaxLines),
 		max_chars_per_second: C.int64_t(options.MaxCharsPerSecond),
 		max_gap_ms:           C.int64_t(options.MaxGap.Milliseconds()),
+		max_revised_words:    C.int64_t(options.MaxRevisedWords),
 	}
 	if err := checkOptions(heap, &limits); err != nil {
 		return nil, err
@@ -170,6 +182,14 @@ func copyResult(cleaned *C.captions_Cleaned) *Result {
 			EndMs:          int64(passage.end_ms),
 			CharsPerSecond: float64(passage.chars_per_second),
 			Text:           copyText(passage.text),
+		})
+	}
+	for _, revision := range unsafe.Slice(cleaned.revisions.data, cleaned.revisions.size) {
+		result.Revisions = append(result.Revisions, Revision{
+			Speaker:     copyText(revision.speaker),
+			StartMs:     int64(revision.start_ms),
+			Withdrawn:   copyText(revision.withdrawn),
+			Replacement: copyText(revision.replacement),
 		})
 	}
 	return result

@@ -60,12 +60,32 @@ func TestEveryOptionApplies(t *testing.T) {
 	}
 }
 
+func TestRevisionsArrive(t *testing.T) {
+	const file = "WEBVTT\n\n00:00.000 --> 00:01.000\n<v Zoë>ask R&amp;D two day\n" +
+		"\n00:01.000 --> 00:02.000\n<v Zoë>ask R&amp;D today um\n" +
+		"\n00:02.000 --> 00:03.000\n<v Zoë>R&amp;D today.\n"
+
+	options := DefaultOptions()
+	if got := mustClean(t, file, options); got.Revisions != nil || got.DroppedWords != 0 {
+		t.Errorf("got %+v by default", got)
+	}
+
+	options.MaxRevisedWords = 2
+	got := mustClean(t, file, options)
+	want := []Revision{{"Zoë", 1000, "two day", "today um"}, {"Zoë", 2000, "um", ""}}
+	if !reflect.DeepEqual(got.Revisions, want) || got.Turns[0].Text != "ask R&D today." || got.DroppedWords != 4 {
+		t.Errorf("got %+v", got)
+	}
+}
+
 func TestBadOptionsAreNamed(t *testing.T) {
 	for want, spoil := range map[string]func(*Options){
 		"line length":     func(o *Options) { o.MaxLineLength = 0 },
 		"number of lines": func(o *Options) { o.MaxLines = -1 },
 		"reading speed":   func(o *Options) { o.MaxCharsPerSecond = 0 },
 		"gap":             func(o *Options) { o.MaxGap = -time.Second },
+		"revised words":   func(o *Options) { o.MaxRevisedWords = -1 },
+		"from 0 to 10":    func(o *Options) { o.MaxRevisedWords = 11 },
 	} {
 		options := DefaultOptions()
 		spoil(&options)

@@ -2,6 +2,7 @@ package captions
 
 import (
 	"fmt"
+	"slices"
 	"strings"
 	"testing"
 )
@@ -36,6 +37,39 @@ func TestEightHourMeeting(t *testing.T) {
 		if got.Turns[i] != want[i] {
 			t.Fatalf("got %+v\nwant %+v", got.Turns[i], want[i])
 		}
+	}
+}
+
+// Every other cue mishears its last word, and the next one corrects it.
+func TestEightHoursOfRevisions(t *testing.T) {
+	const turnCount, turnWords, wordMs = 1200, 60, 400
+
+	var file strings.Builder
+	file.WriteString("WEBVTT\n")
+	var turns []Turn
+	var revisions []Revision
+	for turn := range turnCount {
+		speaker, start := fmt.Sprint("Speaker ", turn%5), turn*turnWords*wordMs
+		words := []string{"well", "so"}
+		for i := range turnWords {
+			words = append(words, fmt.Sprint("word", i))
+			text := strings.Join(words[max(0, len(words)-15):], " ")
+			if i%2 == 0 {
+				text += "x"
+			} else {
+				revisions = append(revisions, Revision{speaker, int64(start + i*wordMs),
+					fmt.Sprintf("word%dx", i-1), strings.Join(words[len(words)-2:], " ")})
+			}
+			fmt.Fprintf(&file, "\n%s --> %s\n<v %s>%s\n", stamp(start+i*wordMs), stamp(start+(i+1)*wordMs), speaker, text)
+		}
+		turns = append(turns, Turn{speaker, int64(start), int64(start + turnWords*wordMs), strings.Join(words, " ")})
+	}
+
+	options := DefaultOptions()
+	options.MaxRevisedWords = 10
+	got := mustClean(t, file.String(), options)
+	if !slices.Equal(got.Turns, turns) || !slices.Equal(got.Revisions, revisions) {
+		t.Errorf("the %d turns or the %d revisions are wrong", len(got.Turns), len(got.Revisions))
 	}
 }
 
@@ -85,6 +119,35 @@ func TestHugeCues(t *testing.T) {
 			file := "WEBVTT\n\n00:00.000 --> 00:01.000\n" + test.first + "\n\n00:01.000 --> 00:02.000\n" + test.second
 			if got := mustClean(t, file, DefaultOptions()); got.DroppedWords != test.dropped {
 				t.Errorf("dropped %d words, want %d", got.DroppedWords, test.dropped)
+			}
+		})
+	}
+}
+
+// So would these, if finding, applying or listing revisions were.
+func TestHugeRevisions(t *testing.T) {
+	const n = 100_000
+
+	var crowd strings.Builder
+	for i := range n {
+		fmt.Fprintf(&crowd, "<v %d>we can ship", i)
+	}
+	stuck := strings.Repeat("no ", n)
+
+	options := DefaultOptions()
+	options.MaxRevisedWords = 10
+	for name, test := range map[string]struct {
+		first, second      string
+		dropped, revisions int
+	}{
+		"stuck":   {stuck + stuck + strings.Repeat("um ", 10), stuck + "yes " + stuck, n, 1},
+		"too far": {stuck + stuck + strings.Repeat("um ", 11), stuck + "yes " + stuck, 0, 0},
+		"crowd":   {crowd.String(), strings.ReplaceAll(crowd.String(), "ship", "wait"), 2 * n, n},
+	} {
+		t.Run(name, func(t *testing.T) {
+			file := "WEBVTT\n\n00:00.000 --> 00:01.000\n" + test.first + "\n\n00:01.000 --> 00:02.000\n" + test.second
+			if got := mustClean(t, file, options); got.DroppedWords != test.dropped || len(got.Revisions) != test.revisions {
+				t.Errorf("dropped %d words, with %d revisions", got.DroppedWords, len(got.Revisions))
 			}
 		})
 	}
