@@ -1,4 +1,4 @@
-// Steady prints a rolling WebVTT file as steady captions, and lists its fast passages.
+// Steady prints a rolling WebVTT file as steady captions, and lists its fast passages and revisions.
 package main
 
 import (
@@ -25,6 +25,7 @@ func run(args []string, stdout, stderr io.Writer) int {
 	flags.IntVar(&options.MaxLines, "lines", options.MaxLines, "lines in a cue")
 	flags.IntVar(&options.MaxCharsPerSecond, "speed", options.MaxCharsPerSecond, "characters read in a second")
 	flags.DurationVar(&options.MaxGap, "gap", options.MaxGap, "longest gap between cues that adjoin")
+	flags.IntVar(&options.MaxRevisedWords, "revised", options.MaxRevisedWords, "words that one revision may withdraw, from 0 to 10")
 	wantsTurns := flags.Bool("turns", false, "print a transcript in place of the captions")
 	if flags.Parse(args) != nil {
 		return 2
@@ -65,6 +66,10 @@ func cleanFile(path string, options captions.Options, wantsTurns bool, stdout, s
 	for _, passage := range result.FastPassages {
 		fmt.Fprintf(stderr, "too fast (%.1f characters a second): %s",
 			passage.CharsPerSecond, line(passage.StartMs, passage.Speaker, passage.Text))
+	}
+	for _, revision := range result.Revisions {
+		change := fmt.Sprintf(`"%s" became "%s"`, revision.Withdrawn, revision.Replacement)
+		fmt.Fprint(stderr, "revised: ", line(revision.StartMs, revision.Speaker, change))
 	}
 	if result.BackwardCues > 0 {
 		fmt.Fprintln(stderr, "cues that ended before they started, and were retimed:", result.BackwardCues)

@@ -34,6 +34,7 @@ func TestCommand(t *testing.T) {
 		{"main.go", 1, "", "steady: line 1: the file doesn't begin with WEBVTT\n"},
 		{"missing.vtt", 1, "", "steady: open missing.vtt: no such file or directory\n"},
 		{"-lines 0 " + example, 2, "", "steady: bad options: the number of lines must be at least 1\n"},
+		{"-revised 11 " + example, 2, "", "steady: bad options: the number of revised words must be from 0 to 10\n"},
 	} {
 		var stdout, stderr strings.Builder
 		code := run(strings.Fields(want.args), &stdout, &stderr)
@@ -56,6 +57,28 @@ func TestLimitFlagsApply(t *testing.T) {
 		if code != 0 || output.String() != "WEBVTT\n\n1\n00:00:00.000 --> 00:00:03.000\n"+lines {
 			t.Errorf("a gap of %s gave %d and %q", gap, code, &output)
 		}
+	}
+}
+
+func TestRevisionsFollowTheFastPassages(t *testing.T) {
+	const file = "WEBVTT\n\n00:00.000 --> 00:02.000\n<v Ann>we should shift\n" +
+		"\n00:02.000 --> 00:04.000\n<v Ann>we should ship on Friday\n" +
+		"\n01:04.000 --> 01:04.100\nno way um\n" +
+		"\n01:04.100 --> 01:04.200\nNo way!\n"
+	path := filepath.Join(t.TempDir(), "revised.vtt")
+	if err := os.WriteFile(path, []byte(file), 0o600); err != nil {
+		t.Fatal(err)
+	}
+
+	const wantTurns = "[0:00:00] Ann: we should ship on Friday\n[0:01:04] (unnamed): No way!\n"
+	const wantLists = `too fast (35.0 characters a second): [0:01:04] (unnamed): No way!
+revised: [0:00:02] Ann: "shift" became "ship on Friday"
+revised: [0:01:04] (unnamed): "um" became ""
+`
+	var stdout, stderr strings.Builder
+	code := run([]string{"-turns", "-revised", "3", path}, &stdout, &stderr)
+	if code != 0 || stdout.String() != wantTurns || stderr.String() != wantLists {
+		t.Errorf("got %d, %q and %q", code, &stdout, &stderr)
 	}
 }
 
