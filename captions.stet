@@ -71,7 +71,7 @@ export fn clean(file: [u8], options: Options) -> Cleaned fails ReadError {
     }
   }
 
-  // Every word that was read is either kept or counted as dropped.
+  // Every repeat is counted as dropped, and nothing else is.
   claim if succeeds and reader.parse(file) returns cues {
     overlap.kept_words(spoken(cues), reach_of(options)).size + result.dropped_words
       == cues.sum(cue => cue.words.size)
@@ -90,7 +90,7 @@ export fn clean(file: [u8], options: Options) -> Cleaned fails ReadError {
   proof sizes_add_up(trimmed)
   dropped_words = cues.sum(cue => cue.words.size) - trimmed.sum(cue => cue.words.size)
   revisions = corrections.list_revisions(trimmed)
-  if options.max_revised_words > 0 { corrections.apply(cues, edit trimmed) }
+  corrections.apply(cues, edit trimmed, reach_of(options))
 
   limits = Limits { line_length: options.max_line_length, lines: options.max_lines }
   captions = steady_captions(trimmed, limits)
@@ -114,7 +114,7 @@ spec fn spoken(cues: [Cue]) -> [Cue] { cues.filter(cue => cue.words.size > 0) }
 
 // Rules 1 to 5 of NOTES.md, under the caller's options.
 spec fn keep_the_rules(captions: [Caption], cues: [Cue], options: Options) -> Bool {
-  layout.shown_words(captions) == overlap.kept_words(cues, reach_of(options))
+  layout.shown_words(captions) == corrections.written_words(cues, reach_of(options))
     and schedule.is_playable(captions)
     and every caption in captions {
       layout.has_one_voice(caption)

@@ -4,7 +4,7 @@
 // the last cue to the first, and each of a speaker's cues hands its repeats to the one before.
 
 import /speech { Cue, Millis, Speaker, Word }
-import ./overlap { TrimmedCue }
+import ./overlap { Reach, TrimmedCue, repeated_count, said_by, speaks, withdrawn_words }
 
 // A cue that took back the last words of its speaker's cue before.
 pub data Revision {
@@ -33,26 +33,128 @@ fn revisions_in(cue: TrimmedCue) -> List<Revision> {
 
 // Gives each word its last spelling, and leaves the cues as if none had shown a withdrawn word,
 // even as a repeat. `trimmed` is what `overlap.remove` made of the cues.
-pub fn apply(cues: [Cue], edit trimmed: List<TrimmedCue>) {
+pub fn apply(cues: [Cue], edit trimmed: List<TrimmedCue>, reach: Reach) {
   require trimmed.size == cues.size
+  proved require every at, cue in trimmed { overlap.is_trimmed(cues, at, cue, reach) }
+  proved require trimmed.flat_map(cue => cue.words) == overlap.kept_words(cues, reach)
+  claim trimmed.flat_map(cue => cue.words) == written_words(cues, reach)
+
+  if reach.max_revised == 0 { return }
 
   var sequels = Map<Speaker, Sequel>()
-  for at in reverse 0..cues.size { trimmed[at] = correct(cues[at], trimmed[at], edit sequels) }
+  for at in reverse 0..cues.size {
+    invariant trimmed.size == cues.size
+    invariant every i in 0..at { overlap.is_trimmed(cues, i, trimmed[i], reach) }
+    invariant every i in at..cues.size {
+      trimmed[i].words == corrected_words(cues, i, cues[i].words, reach)
+    }
+
+    invariant every speaker: Speaker { is_sequel(sequels, cues, at, speaker, reach) }
+
+    trimmed[at] = correct(cues, at, trimmed[at], edit sequels, reach)
+  }
+
+  proof join_corrected(cues, trimmed, reach)
+}
+
+// All the words that a reader is given, in order.
+pub spec fn written_words(cues: [Cue], reach: Reach) -> [Word] {
+  if reach.max_revised == 0 { return overlap.kept_words(cues, reach) }
+
+  range_list(0, cues.size).flat_map(at => corrected_words(cues, at, cues[at].words, reach))
+}
+
+// Those of `words` that are neither repeats nor withdrawn, in their last spellings, where `words`
+// is the start of the cue at `at`.
+spec fn corrected_words(cues: [Cue], at: Int, words: [Word], reach: Reach) -> [Word] {
+  last = words.last() else return []
+  before = words[..words.size - 1]
+  rank = said_by(before, last.speaker).size
+  texts = last_spellings(cues, at, last.speaker, reach)
+  is_written = repeated_count(cues, at, last.speaker, reach) <= rank < texts.size
+  corrected_words(cues, at, before, reach)
+    + if is_written { [Word { ..last, text: texts[rank] }] } else { [] }
+}
+
+// How the last cue to show each of a speaker's words in a cue spells it. The list stops short at
+// the first that's withdrawn.
+spec fn last_spellings(cues: [Cue], at: Int, speaker: Speaker, reach: Reach) -> [Text] {
+  decreases cues.size - at
+
+  cue = cues.get(at) else return []
+  texts = said_by(cue.words, speaker).map(word => word.text)
+  next = next_cue(cues, at + 1, speaker)
+  texts.first_items(max(0, texts.size - replaced_count(cues, next, speaker, reach)))
+    + last_spellings(cues, next, speaker, reach)
+      .first_items(repeated_count(cues, next, speaker, reach))
+}
+
+// How many of the last words of a speaker's cue before this one it repeats or withdraws.
+spec fn replaced_count(cues: [Cue], at: Int, speaker: Speaker, reach: Reach) -> Int {
+  repeated_count(cues, at, speaker, reach) + withdrawn_words(cues, at, speaker, reach).size
+}
+
+// The first cue from `from` on that has any of the speaker's words, or a place past the last.
+spec fn next_cue(cues: [Cue], from: Int, speaker: Speaker) -> Int {
+  decreases cues.size - from
+  claim result >= from
+
+  cue = cues.get(from) else return from
+  if speaks(cue, speaker) { from } else { next_cue(cues, from + 1, speaker) }
 }
 
 // What later cues make of a speaker's words in one cue: `texts` stand for the last `replaced`.
 type Sequel { replaced: Size, texts: List<Text> }
 
+// The map has what the cues from `from` on make of the speaker's last cue before them.
+spec fn is_sequel(
+  sequels: Map<Speaker, Sequel>,
+  cues: [Cue],
+  from: Int,
+  speaker: Speaker,
+  reach: Reach,
+) -> Bool {
+  next = next_cue(cues, from, speaker)
+  sequel = sequels.get(speaker) else return next >= cues.size
+  sequel.replaced == replaced_count(cues, next, speaker, reach)
+    and sequel.texts == last_spellings(cues, next, speaker, reach)
+      .first_items(repeated_count(cues, next, speaker, reach))
+}
+
 // Corrects one cue, and records it as the sequel to its speakers' cues before it.
-fn correct(source: Cue, cue: TrimmedCue, edit sequels: Map<Speaker, Sequel>) -> TrimmedCue {
+fn correct(
+  cues: [Cue],
+  at: Size,
+  cue: TrimmedCue,
+  edit sequels: Map<Speaker, Sequel>,
+  reach: Reach,
+) -> TrimmedCue {
+  proved require overlap.is_trimmed(cues, at, cue, reach)
+  proved require every speaker: Speaker { is_sequel(sequels, cues, at + 1, speaker, reach) }
+  claim every speaker: Speaker { is_sequel(sequels, cues, at, speaker, reach) }
+  claim result.words == corrected_words(cues, at, cues[at].words, reach)
+
   var spellings = Map<Speaker, List<Text>>(), dropped = Map<Speaker, Size>()
-  for speaker, words in source.words.group_by(word => word.speaker) {
+  voices = cues[at].words.group_by(word => word.speaker)
+  prove every speaker: Speaker { voices.has(speaker) == speaks(cues[at], speaker) }
+  for speaker, words in voices {
+    invariant every other: Speaker {
+      is_sequel(sequels, cues, if _rest.has(other) { at + 1 } else { at }, other, reach)
+    }
+
+    invariant every other: Speaker {
+      _rest.has(other)
+        or not speaks(cues[at], other)
+        or has_spellings(spellings, cues, at, other, reach)
+    }
+
     var texts = words.map(word => word.text)
     if sequels.get(speaker) is some(sequel) {
       texts.truncate(texts.size - sequel.replaced)
       texts.extend(sequel.texts)
     }
 
+    prove texts == last_spellings(cues, at, speaker, reach)
     repeated = cue.dropped.get(speaker) else 0
     withdrawn = cue.withdrawn.get(speaker)?.size else 0
 
@@ -62,14 +164,21 @@ fn correct(source: Cue, cue: TrimmedCue, edit sequels: Map<Speaker, Sequel>) -> 
     sequels[speaker] = Sequel { replaced: repeated + withdrawn, texts }
   }
 
+  proof respelled_are_corrected(cues, at, cues[at].words, cue.dropped, spellings, reach)
   TrimmedCue { ..cue, words: respell(cue.words, spellings), dropped }
 }
 
 // Gives each speaker's words their spellings, in order. Those that are left over were withdrawn.
 // A word keeps its own spacing, since a cue that begins with it can't say if it's attached.
 fn respell(words: [Word], spellings: Map<Speaker, List<Text>>) -> List<Word> {
+  claim result == with_spellings(words, spellings)
+
   var respelled = List<Word>(), seen = Map<Speaker, Int>()
-  for word in words {
+  for at, word in words {
+    invariant every speaker: Speaker {
+      (seen.get(speaker) else 0) == said_by(words[..at], speaker).size
+    }
+
     texts = spellings.get(word.speaker) else panic("everyone in the cue has spellings")
     if texts.get(seen.get(word.speaker) else 0) is some(text) {
       respelled.push(Word { ..word, text })
@@ -79,4 +188,63 @@ fn respell(words: [Word], spellings: Map<Speaker, List<Text>>) -> List<Word> {
   }
 
   respelled
+}
+
+spec fn with_spellings(words: [Word], spellings: Map<Speaker, List<Text>>) -> [Word] {
+  last = words.last() else return []
+  before = words[..words.size - 1]
+  rank = said_by(before, last.speaker).size
+  texts = spellings.get(last.speaker) else []
+  with_spellings(before, spellings)
+    + if rank < texts.size { [Word { ..last, text: texts[rank] }] } else { [] }
+}
+
+// The map has the last spellings of the speaker's new words in a cue.
+spec fn has_spellings(
+  spellings: Map<Speaker, List<Text>>,
+  cues: [Cue],
+  at: Int,
+  speaker: Speaker,
+  reach: Reach,
+) -> Bool {
+  texts = last_spellings(cues, at, speaker, reach)
+  (spellings.get(speaker) else [])
+    == texts[min(repeated_count(cues, at, speaker, reach), texts.size)..]
+}
+
+proof fn respelled_are_corrected(
+  cues: [Cue],
+  at: Int,
+  words: [Word],
+  dropped: Map<Speaker, Size>,
+  spellings: Map<Speaker, List<Text>>,
+  reach: Reach,
+) {
+  require overlap.drops_all_overlap(cues, at, dropped, reach)
+  require every word in words { has_spellings(spellings, cues, at, word.speaker, reach) }
+  claim with_spellings(overlap.remaining(words, dropped), spellings)
+    == corrected_words(cues, at, words, reach)
+
+  if words.last() is some(last) {
+    before = words[..words.size - 1]
+    respelled_are_corrected(cues, at, before, dropped, spellings, reach)
+    remaining_size(before, dropped, last.speaker)
+  }
+}
+
+proof fn remaining_size(words: [Word], dropped: Map<Speaker, Size>, speaker: Speaker) {
+  claim said_by(overlap.remaining(words, dropped), speaker).size
+    == max(0, said_by(words, speaker).size - (dropped.get(speaker) else 0))
+}
+
+proof fn join_corrected(cues: [Cue], trimmed: [TrimmedCue], reach: Reach) {
+  require trimmed.size <= cues.size
+  require every at, cue in trimmed {
+    cue.words == corrected_words(cues, at, cues[at].words, reach)
+  }
+
+  claim trimmed.flat_map(cue => cue.words)
+    == range_list(0, trimmed.size).flat_map(at => corrected_words(cues, at, cues[at].words, reach))
+
+  if not trimmed.is_empty() { join_corrected(cues, trimmed[..trimmed.size - 1], reach) }
 }

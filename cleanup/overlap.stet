@@ -21,14 +21,24 @@ pub data TrimmedCue {
   withdrawn: Map<Speaker, List<Word>>,  // What it takes off the end of each one's latest cue.
 }
 
+// `cue` is what `remove` makes of the cue at `at`.
+pub spec fn is_trimmed(cues: [Cue], at: Int, cue: TrimmedCue, reach: Reach) -> Bool {
+  0 <= at < cues.size
+    and cue.start == cues[at].start
+    and cue.words == remaining(cues[at].words, cue.dropped)
+    and drops_all_overlap(cues, at, cue.dropped, reach)
+    and finds_revisions(cues, at, cue.withdrawn, reach)
+}
+
 pub fn remove(cues: [Cue], reach: Reach) -> List<TrimmedCue> {
   claim result.size == cues.size
   claim every at, cue in result { cue.words == remaining(cues[at].words, cue.dropped) }
   claim every at, cue in result { drops_only_overlap(cues, at, cue.dropped, reach) }
 
-  // All of the overlap is dropped, so the words that are kept are fixed by the cues and the gap.
+  // All of the overlap is dropped, so the words that are kept are fixed by the cues and the reach.
   claim every at, cue in result { drops_all_overlap(cues, at, cue.dropped, reach) }
   claim result.flat_map(cue => cue.words) == kept_words(cues, reach)
+  claim every at, cue in result { is_trimmed(cues, at, cue, reach) }
 
   var trimmed = List<TrimmedCue>(), latest = Map<Speaker, Appearance>()
   for at, cue in cues {
@@ -68,14 +78,14 @@ proof fn remaining_are_new(
 }
 
 // The words that are left, in order, once each speaker's first few are dropped.
-spec fn remaining(words: [Word], dropped: Map<Speaker, Size>) -> [Word] {
+pub spec fn remaining(words: [Word], dropped: Map<Speaker, Size>) -> [Word] {
   last = words.last() else return []
   before = words[..words.size - 1]
   is_dropped = said_by(before, last.speaker).size < (dropped.get(last.speaker) else 0)
   remaining(before, dropped) + if is_dropped { [] } else { [last] }
 }
 
-spec fn said_by(words: [Word], speaker: Speaker) -> [Word] {
+pub spec fn said_by(words: [Word], speaker: Speaker) -> [Word] {
   words.filter(word => word.speaker == speaker)
 }
 
@@ -90,7 +100,8 @@ spec fn drops_only_overlap(
   }
 }
 
-// A speaker's first `count` words in one cue are their last in their latest cue, which adjoins it.
+// A speaker's first `count` words in one cue are their last in their latest cue, which adjoins it,
+// apart from any that it withdraws.
 spec fn repeats_end(
   cues: [Cue],
   earlier: Int,
@@ -99,11 +110,14 @@ spec fn repeats_end(
   count: Int,
   reach: Reach,
 ) -> Bool {
-  at < cues.size
-    and is_latest(cues, earlier, at, speaker)
-    and cues[at].start - cues[earlier].end <= allowed_gap(earlier, at, reach.max_gap)
+  if at >= cues.size or not is_latest(cues, earlier, at, speaker) { return false }
+
+  before = said_by(cues[earlier].words, speaker)
+  kept = before.size - withdrawn_words(cues, at, speaker, reach).size
+  cues[at].start - cues[earlier].end <= allowed_gap(earlier, at, reach.max_gap)
+    and kept >= 0
     and seam.overlaps(
-      said_by(cues[earlier].words, speaker).map(word => spelling.match_key(word.text)),
+      before[..kept].map(word => spelling.match_key(word.text)),
       said_by(cues[at].words, speaker).map(word => spelling.match_key(word.text)),
       count,
     )
@@ -114,23 +128,68 @@ spec fn allowed_gap(earlier: Int, later: Int, max_gap: Int) -> Int {
   if earlier + 1 == later { max_gap } else { min(max_gap, 100) }
 }
 
-spec fn drops_all_overlap(cues: [Cue], at: Int, dropped: Map<Speaker, Size>, reach: Reach) -> Bool {
+pub spec fn drops_all_overlap(
+  cues: [Cue],
+  at: Int,
+  dropped: Map<Speaker, Size>,
+  reach: Reach,
+) -> Bool {
   every speaker: Speaker {
     (dropped.get(speaker) else 0) == repeated_count(cues, at, speaker, reach)
   }
 }
 
+pub spec fn finds_revisions(
+  cues: [Cue],
+  at: Int,
+  withdrawn: Map<Speaker, List<Word>>,
+  reach: Reach,
+) -> Bool {
+  every speaker: Speaker {
+    (withdrawn.get(speaker) else []) == withdrawn_words(cues, at, speaker, reach)
+  }
+}
+
 // How many of a speaker's first words in a cue are overlap.
-spec fn repeated_count(cues: [Cue], at: Int, speaker: Speaker, reach: Reach) -> Int {
+pub spec fn repeated_count(cues: [Cue], at: Int, speaker: Speaker, reach: Reach) -> Int {
   opaque  // Most proofs only compare this count, and needn't show that its calls return.
 
-  cue = cues.get(at) else return 0
-  earlier = cues[..at].find_last_where(each => speaks(each, speaker)) else return 0
-  if cue.start > cues[earlier].end + allowed_gap(earlier, at, reach.max_gap) { return 0 }
+  claim 0 <= result <= if cues.get(at) is some(cue) { said_by(cue.words, speaker).size } else { 0 }
+  claim result + withdrawn_words(cues, at, speaker, reach).size
+    <= adjoining_words(cues, at, speaker, reach.max_gap).size
 
+  cue = cues.get(at) else return 0
+  before = adjoining_words(cues, at, speaker, reach.max_gap)
+  if before.is_empty() { return 0 }
+
+  kept = before.size - withdrawn_words(cues, at, speaker, reach).size
   scrolled = scrolled_count(cues, at)
   repeatable = if scrolled > 0 { cue.words[..scrolled] } else { cue.words }
-  matched_count(said_by(cues[earlier].words, speaker), said_by(repeatable, speaker))
+  matched_count(before[..kept], said_by(repeatable, speaker))
+}
+
+// The words that a cue takes off the end of a speaker's latest.
+pub spec fn withdrawn_words(cues: [Cue], at: Int, speaker: Speaker, reach: Reach) -> [Word] {
+  opaque
+
+  claim result.size <= adjoining_words(cues, at, speaker, reach.max_gap).size
+
+  cue = cues.get(at) else return []
+  before = adjoining_words(cues, at, speaker, reach.max_gap)
+  now = said_by(cue.words, speaker)
+  if before.is_empty() or now.is_empty() { return [] }
+  if scrolled_count(cues, at) > 0 or matched_count(before, now) > 0 { return [] }
+
+  before[before.size - revision.fewest_withdrawn(before, now, reach.max_revised)..]
+}
+
+// What a speaker's latest cue shows of them, or nothing unless the cue at `at` adjoins it.
+pub spec fn adjoining_words(cues: [Cue], at: Int, speaker: Speaker, max_gap: Int) -> [Word] {
+  cue = cues.get(at) else return []
+  earlier = cues[..at].find_last_where(each => speaks(each, speaker)) else return []
+  if cue.start > cues[earlier].end + allowed_gap(earlier, at, max_gap) { return [] }
+
+  said_by(cues[earlier].words, speaker)
 }
 
 // How many of a cue's first words scrolled up from the one before.
@@ -165,7 +224,7 @@ spec fn is_latest(cues: [Cue], earlier: Int, until: Int, speaker: Speaker) -> Bo
     and every between in earlier + 1..until { not speaks(cues[between], speaker) }
 }
 
-spec fn speaks(cue: Cue, speaker: Speaker) -> Bool { said_by(cue.words, speaker).size > 0 }
+pub spec fn speaks(cue: Cue, speaker: Speaker) -> Bool { said_by(cue.words, speaker).size > 0 }
 
 // What one cue shows of one speaker.
 type Appearance { cue: Size, words: List<Word> }
@@ -202,6 +261,7 @@ fn count_overlaps(
   claim is_history(latest, cues, at + 1)
   claim drops_only_overlap(cues, at, result.0, reach)
   claim drops_all_overlap(cues, at, result.0, reach)
+  claim finds_revisions(cues, at, result.1, reach)
 
   var dropped = Map<Speaker, Size>(), withdrawn = Map<Speaker, List<Word>>()
   scrolled = scrolled_size(cues, at)
@@ -214,7 +274,13 @@ fn count_overlaps(
         == if _rest.has(other) { 0 } else { repeated_count(cues, at, other, reach) }
     }
 
+    invariant every other: Speaker {
+      (withdrawn.get(other) else [])
+        == if _rest.has(other) { [] } else { withdrawn_words(cues, at, other, reach) }
+    }
+
     if latest.get(speaker) is some(last) and adjoins(cues, last.cue, at, reach.max_gap) {
+      prove last.words == adjoining_words(cues, at, speaker, reach.max_gap)
       var count = overlap_size(last.words, words)
       if count == 0 and revision.find(last.words, words, max_revised) is some(size) {
         kept = last.words.size - size
