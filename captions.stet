@@ -1,13 +1,14 @@
 // Turns rolling WebVTT meeting captions into steady ones, divided by speaker.
 
-import ./cleanup/corrections { Revision }
+import ./cleanup/corrections
 import ./cleanup/deadlines
 import ./cleanup/layout { Caption, Limits }
 import ./cleanup/overlap { Reach, TrimmedCue }
 import ./cleanup/pace { Passage }
+import ./cleanup/revision_list { Revision }
 import ./cleanup/schedule
 import ./cleanup/timing
-import ./speech { Cue, Millis }
+import ./speech { Cue, Millis, Speaker }
 import ./webvtt/reader { Fault, ReadError }
 import ./webvtt/writer
 
@@ -77,6 +78,14 @@ export fn clean(file: [u8], options: Options) -> Cleaned fails ReadError {
       == cues.sum(cue => cue.words.size)
   }
 
+  // Each speaker's revisions are all listed under their name, in order, and nothing else is.
+  claim if succeeds and reader.parse(file) returns cues {
+    every speaker: Speaker {
+      revision_list.listed(result.revisions, speaker)
+        == revision_list.revisions_of(spoken(cues), spoken(cues).size, speaker, reach_of(options))
+    }
+  }
+
   // A cue of no length isn't backward.
   claim if succeeds and reader.parse(file) returns cues {
     result.backward_cues + cues.count(cue => cue.start <= cue.end) == cues.size
@@ -89,7 +98,14 @@ export fn clean(file: [u8], options: Options) -> Cleaned fails ReadError {
   var trimmed = overlap.remove(cues, reach_of(options))
   proof sizes_add_up(trimmed)
   dropped_words = cues.sum(cue => cue.words.size) - trimmed.sum(cue => cue.words.size)
-  revisions = corrections.list_revisions(trimmed)
+  revisions = revision_list.list_revisions(trimmed)
+  prove every speaker: Speaker {
+    revision_list.listed(revisions, speaker)
+      == revision_list.revisions_of(cues, cues.size, speaker, reach_of(options))
+  } by {
+    revision_list.quotes_the_source(cues, trimmed, speaker, reach_of(options))
+  }
+
   corrections.apply(cues, edit trimmed, reach_of(options))
 
   limits = Limits { line_length: options.max_line_length, lines: options.max_lines }

@@ -1,35 +1,10 @@
-// Rewrites each cue's new words as later cues corrected them, and lists the revisions.
+// Rewrites each cue's new words as later cues corrected them.
 //
 // A correction can reach back through any number of cues that repeated a word. So this works from
 // the last cue to the first, and each of a speaker's cues hands its repeats to the one before.
 
-import /speech { Cue, Millis, Speaker, Word }
+import /speech { Cue, Speaker, Word }
 import ./overlap { Reach, TrimmedCue, repeated_count, said_by, speaks, withdrawn_words }
-
-// A cue that took back the last words of its speaker's cue before.
-pub data Revision {
-  speaker: Text,
-  start_ms: Millis,   // The later cue's start.
-  withdrawn: Text,    // As the earlier cue shows them.
-  replacement: Text,  // The speaker's words after the match, as the later cue shows them.
-}
-
-// Quotes the source, so it takes the cues as they are before `apply`.
-pub fn list_revisions(cues: [TrimmedCue]) -> List<Revision> {
-  cues.flat_map(cue => revisions_in(cue))
-}
-
-fn revisions_in(cue: TrimmedCue) -> List<Revision> {
-  if cue.withdrawn.is_empty() { return [] }
-
-  voices = cue.words.group_by(word => word.speaker)
-  cue.withdrawn.map((speaker, words) => Revision {
-    speaker,
-    start_ms: cue.start,
-    withdrawn: speech.join_words(words),
-    replacement: if voices.get(speaker) is some(own) { speech.join_words(own) } else { "" },
-  })
-}
 
 // Gives each word its last spelling, and leaves the cues as if none had shown a withdrawn word,
 // even as a repeat. `trimmed` is what `overlap.remove` made of the cues.

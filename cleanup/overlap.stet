@@ -147,7 +147,7 @@ pub spec fn finds_revisions(
 ) -> Bool {
   every speaker: Speaker {
     (withdrawn.get(speaker) else []) == withdrawn_words(cues, at, speaker, reach)
-  }
+  } and every _, words in withdrawn { not words.is_empty() }
 }
 
 // How many of a speaker's first words in a cue are overlap.

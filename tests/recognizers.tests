@@ -1,7 +1,7 @@
 // Plays a recognizer that takes words back, and checks that the reader gets just what it meant.
 
 import /captions { Options }
-import /cleanup/corrections { Revision }
+import /cleanup/revision_list { Revision }
 import ./blocks { Block, clean }
 import ./meetings { Pick, Tick }
 

@@ -3,8 +3,8 @@
 // in one of its helpers can't be in the model too.
 
 import /captions { Options, Turn }
-import /cleanup/corrections { Revision }
 import /cleanup/pace { Passage }
+import /cleanup/revision_list { Revision }
 import ./meetings {
   Draft, Meeting, Pick, Said, Source, Tick, Token, Voice, escaped, file_of, stamp, text_of,
 }
