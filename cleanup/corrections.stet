@@ -3,8 +3,11 @@
 // A correction can reach back through any number of cues that repeated a word. So this works from
 // the last cue to the first, and each of a speaker's cues hands its repeats to the one before.
 
+part accounting
+
 import /speech { Cue, Speaker, Word }
 import ./overlap { Reach, TrimmedCue, repeated_count, said_by, speaks, withdrawn_words }
+import ./spelling
 
 // Gives each word its last spelling, and leaves the cues as if none had shown a withdrawn word,
 // even as a repeat. `trimmed` is what `overlap.remove` made of the cues.
@@ -73,6 +76,7 @@ spec fn replaced_count(cues: [Cue], at: Int, speaker: Speaker, reach: Reach) -> 
 spec fn next_cue(cues: [Cue], from: Int, speaker: Speaker) -> Int {
   decreases cues.size - from
   claim result >= from
+  claim every at, cue in cues { not (0 <= from <= at < result and speaks(cue, speaker)) }
 
   cue = cues.get(from) else return from
   if speaks(cue, speaker) { from } else { next_cue(cues, from + 1, speaker) }

@@ -59,7 +59,7 @@ pub spec fn kept_words(cues: [Cue], reach: Reach) -> [Word] {
 }
 
 // Those of `words` that aren't overlap, where `words` is the start of the cue at `at`.
-spec fn new_words(cues: [Cue], at: Int, words: [Word], reach: Reach) -> [Word] {
+pub spec fn new_words(cues: [Cue], at: Int, words: [Word], reach: Reach) -> [Word] {
   last = words.last() else return []
   before = words[..words.size - 1]
   is_new = said_by(before, last.speaker).size >= repeated_count(cues, at, last.speaker, reach)
