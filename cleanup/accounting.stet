@@ -14,7 +14,6 @@ pub proof fn no_word_vanishes(cues: [Cue], speaker: Speaker, reach: Reach) {
     kept_add_up(cues, cues.size, speaker, reach)
   } else {
     corrected_add_up(cues, 0, speaker, reach)
-    first_replaces_nothing(cues, speaker, reach)
   }
 }
 
@@ -46,7 +45,6 @@ pub proof fn spelling_keeps_the_word(cues: [Cue], at: Int, speaker: Speaker, i: 
   spec first_repeated = own.size - replaced_count(cues, next, speaker, reach)
   next_adjoins_this(cues, at, speaker, reach.max_gap)
   if i >= first_repeated {
-    prove text == last_spellings(cues, next, speaker, reach)[i - first_repeated]
     prove spelling.match_key(said_by(cues[next].words, speaker)[i - first_repeated].text) returns _
     spelling_keeps_the_word(cues, next, speaker, i - first_repeated, reach)
     repeat_matches(cues, next, speaker, i - first_repeated, reach)
@@ -121,7 +119,6 @@ proof fn one_cue_adds_up(cues: [Cue], at: Int, speaker: Speaker, reach: Reach) {
     == said_by(cues[at].words, speaker).size + taken_from_earlier(cues, at, speaker, reach)
 
   corrected_size(cues, at, cues[at].words, speaker, reach)
-  if speaks(cues[at], speaker) { next_adjoins_this(cues, at, speaker, reach.max_gap) }
 }
 
 proof fn corrected_size(cues: [Cue], at: Int, words: [Word], speaker: Speaker, reach: Reach) {
@@ -135,10 +132,4 @@ proof fn next_adjoins_this(cues: [Cue], at: Int, speaker: Speaker, max_gap: Int)
 
   spec before = overlap.adjoining_words(cues, next_cue(cues, at + 1, speaker), speaker, max_gap)
   claim before.is_empty() or before == said_by(cues[at].words, speaker)
-}
-
-proof fn first_replaces_nothing(cues: [Cue], speaker: Speaker, reach: Reach) {
-  claim taken_from_earlier(cues, 0, speaker, reach) == 0
-
-  prove overlap.adjoining_words(cues, next_cue(cues, 0, speaker), speaker, reach.max_gap).is_empty()
 }

@@ -21,12 +21,7 @@ pub fn apply(cues: [Cue], edit trimmed: List<TrimmedCue>, reach: Reach) {
 
   var sequels = Map<Speaker, Sequel>()
   for at in reverse 0..cues.size {
-    invariant trimmed.size == cues.size
-    invariant every i in 0..at { overlap.is_trimmed(cues, i, trimmed[i], reach) }
-    invariant every i in at..cues.size {
-      trimmed[i].words == corrected_words(cues, i, cues[i].words, reach)
-    }
-
+    // All that the later cues do to a speaker's words is in that speaker's one sequel.
     invariant every speaker: Speaker { is_sequel(sequels, cues, at, speaker, reach) }
 
     trimmed[at] = correct(cues, at, trimmed[at], edit sequels, reach)

@@ -17,16 +17,7 @@ pub fn list_revisions(cues: [TrimmedCue]) -> List<Revision> {
     listed(result, speaker) == cues.flat_map(cue => quoted(cue, speaker))
   }
 
-  var revisions = List<Revision>()
-  for at, cue in cues {
-    invariant every speaker: Speaker {
-      listed(revisions, speaker) == cues[..at].flat_map(each => quoted(each, speaker))
-    }
-
-    revisions.append(revisions_in(cue))
-  }
-
-  revisions
+  cues.flat_map(revisions_in)
 }
 
 // The time and the two texts of each of a speaker's revisions.
@@ -95,7 +86,6 @@ pub proof fn quotes_the_source(cues: [Cue], trimmed: [TrimmedCue], speaker: Spea
   if trimmed.last() is some(cue) {
     at = trimmed.size - 1
     quotes_the_source(cues, trimmed[..at], speaker, reach)
-    prove overlap.is_trimmed(cues, at, cue, reach)
     own_remaining(cues[at].words, cue.dropped, speaker)
   }
 }
