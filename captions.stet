@@ -122,6 +122,9 @@ export fn clean(file: [u8], options: Options) -> Cleaned fails ReadError {
 }
 
 fn reach_of(options: Options) -> Reach {
+  // The claims of `clean` call this too, so they rest on this one.
+  claim result.max_gap == options.max_gap_ms and result.max_revised == options.max_revised_words
+
   Reach { max_gap: options.max_gap_ms, max_revised: options.max_revised_words }
 }
 
