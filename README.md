@@ -1,6 +1,6 @@
 # Meeting Caption Cleanup
 
-A library, written in Stet for Go programs, that turns rolling WebVTT meeting captions into steady ones. It drops the words that each cue repeats from the last, rebuilds each person's turns, writes new cues within line limits, and lists the passages that are too fast to read. It only works on the bytes that you pass it, so your service keeps the files.
+A library, written in Stet for Go programs, that turns rolling WebVTT meeting captions into steady ones. It drops the words that each cue repeats from the last, rebuilds each person's turns, writes new cues within line limits, and lists the passages that are too fast to read. It can also follow a live recognizer's corrections. It only works on the bytes that you pass it, so your service keeps the files.
 
 ## Try it
 You need Go 1.24 or later, and a C compiler for cgo.
@@ -48,17 +48,37 @@ for _, passage := range result.FastPassages {
 | `MaxLines` | 2 | Lines in a cue |
 | `MaxCharsPerSecond` | 20 | A faster cue is listed |
 | `MaxGap` | 500 ms | Cues that are further apart don't adjoin. With somebody else's cue between them, the limit is at most 100 ms |
+| `MaxRevisedWords` | 0 | Words that one revision may withdraw, from 0 to 10. Above 0, corrections are followed, as below |
 | `MaxMemory` | no limit | Bytes that one call may use. Set it if people upload the files |
 
-The result also has the `Turns`, a count of `DroppedWords`, and a count of `BackwardCues`, which ended before they started. Their words are kept, at a guessed time.
+The result also has the `Turns`, the `Revisions`, a count of `DroppedWords`, and a count of `BackwardCues`, which ended before they started. Their words are kept, at a guessed time.
 
 However long people talk at once, a cue starts at most two seconds after its first word, and every word before that one, has left the source's screen. Cues are shown for less time to keep up, and those that become too fast are listed. Each needs a millisecond, so thousands at one moment can run over.
 
 A file is refused with a `*ReadError` that names the line if it isn't UTF-8 or WebVTT, or has unreadable times, a mistyped arrow such as `->` between them, or text outside any cue. The other errors are `ErrBadOptions` and `ErrTooLarge`. Goroutines may call at once. An eight-hour meeting with a cue for every word takes about a second and 140 MB.
 
+## Following corrections
+A live recognizer changes its mind, so that "we should shift" becomes "we should ship on Friday". By default the reader gets both. Set `MaxRevisedWords`, or the command's `-revised N`, if your files come from such a recognizer and their transcripts show phrases twice, a little differently, or lack punctuation that came late. Start with 3, since a larger number is likelier to withdraw a real phrase. Leave it at 0 for captions that a person wrote, or that never rewrite a word.
+
+Above 0:
+- If a speaker's cue repeats nothing, but would repeat at least two words once the last few of their adjoining cue were gone, those few are withdrawn. They're in no caption, turn or fast passage, and take up no time.
+- A repeated word is written as the last cue to show it has it, so "can we ship" and then "Can we ship? Not yet." keeps its question mark.
+- Each revision is in `Revisions`, with its `Speaker`, the later cue's `StartMs`, the `Withdrawn` words and their `Replacement`, which may be empty. Show these to the reader, since a real phrase can look like a revision. `DroppedWords` still counts only repeats.
+
+The command prints them on standard error, after the fast passages:
+
+```
+revised: [0:00:02] Ann: "shift" became "ship on Friday"
+```
+
+An eight-hour meeting with a revision in every other cue takes about half as long again as one with none.
+
 ## Limits
 - A word that was really said twice can be lost, since one word is enough to be overlap. "tell us" and then "US sales rose" loses "US".
 - So can words with someone's new words above them. "Ann: Yes." and then "Bob: Sure? Ann: Yes." loses the second answer.
+- With `MaxRevisedWords` above 0, a real phrase can be withdrawn. An unpunctuated "we can ship" and then "we can wait" is taken for a revision. In Chinese or Japanese, two characters are enough to match.
+- A correction that leaves fewer than two words to match, or changes a finished sentence, still shows both versions. So does one that reaches back more than `MaxRevisedWords`, or whose cue has scrolled or happens to begin with the word that the last one ended on.
+- The last spelling wins even if it's worse. If a source puts a capital on each cue's first word, those capitals end up in the middle of sentences.
 - All words keep one order, so an interruption of a long cue waits. In a 30-second cue, it can be shown 25 seconds after it was said.
 - A word that's longer than a line is kept whole, so its line is over the limit.
 - A file that's damaged in other ways than those above may be misread, and not refused. If two files are joined with no empty line, the second "WEBVTT" is a word.
@@ -67,11 +87,14 @@ A file is refused with a `*ReadError` that names the line if it isn't UTF-8 or W
 
 ## What's proved
 These are proved of `clean`, the function that Go calls, for any file and any valid options, whenever it returns. The proofs start at the cues that the reader gives it, and stop at the cues that it hands to the writer.
-- A word is dropped only if it's among a speaker's first words in a cue, those match their last words in their latest cue, and that cue adjoins: the gap is within `MaxGap`, and within 100 ms if somebody else's cue came in between.
+- A word is dropped only if it's among a speaker's first words in a cue, those match their last words in their latest cue, once any withdrawn words are off, and that cue adjoins: the gap is within `MaxGap`, and within 100 ms if somebody else's cue came in between.
 - The longest such match is always dropped, with two exceptions. If a cue begins with the end of the one before, speakers and all, the rest of it is new and is kept. And a single word is kept if it ended a sentence in a longer cue and comes back written differently. Which words end a sentence is only tested.
 - Matching ignores only invisible marks, the listed quotes and punctuation around a word, the shape of an apostrophe, and what Stet's `unicode.name_key` folds. That this folds just case and the encoding of accents is only tested.
 - A cue with no words has no say in which words are dropped.
-- All remaining words appear once, in order, under their original speaker.
+- Words are withdrawn exactly when a speaker's cue adjoins their latest, hasn't scrolled, has no overlap of theirs, and would have two words of it without them. They're the fewest that will do, the last of that latest cue, at most `MaxRevisedWords`, and none ends a sentence.
+- All remaining words appear once, in order, under their original speaker. For each speaker, the words that are written, dropped and withdrawn add up to the words in their cues.
+- With `MaxRevisedWords` at 0, nothing is withdrawn and each word keeps its first spelling. Above 0 it has its last, which always matches the first.
+- `Revisions` has each speaker's revisions in order, under their name, with the later cue's start and both texts as the source showed them, and nothing else. The order between different speakers' revisions is only tested.
 - Every cue ends after it starts, the cues start in order, and nobody has two on screen at once.
 - Every cue keeps to `MaxLines` and `MaxLineLength`, except that a word longer than a line stands alone. A line's length is its spaces and each word's visible characters, as Stet's `unicode.grapheme_count` counts them.
 - A cue is in a listed passage exactly when it's over `MaxCharsPerSecond`, by the same count. The passages are in order, share no cue, and have their own cues' speaker, times and words.
@@ -86,8 +109,9 @@ One part of the format is proved too: a time of under 2^32 hours reads back as i
 - The rest of reading and writing WebVTT: which files are refused, that no word is skipped, the order of the cues, dividing text into words, and finding each word's speaker. Generated names and words are written and read back.
 - Which characters are invisible marks, such as `&lrm;`, and that they change nothing that can be seen.
 - That a cue with no words changes nothing else, apart from `BackwardCues`.
-- The written file as a whole. Generated meetings vary the spellings, the speakers, the order of cues and the first four options. The written words are compared with a plain model, and the turns and fast passages with the written cues.
+- The written file as a whole. Generated meetings vary the spellings, the speakers, the order of cues and every option but `MaxMemory`. The written words and the revisions are compared with a plain model, and the turns and fast passages with the written cues.
 - That a conversation comes back exactly from cues that scroll over it, even if people repeat themselves or roll at once.
+- That a meeting is timed as though no cue had shown its withdrawn words, and that a respelled word keeps its time.
 - That no cue starts before the source showed its first word, or more than two seconds late, beyond what a millisecond for each cue forces. Generated meetings are compared with a plain model of when each word is on screen.
 - That catching up shares the time evenly, and changes no times where nothing is late. How near the times otherwise are to the original's.
 - Where lines and cues break, where one passage ends and the next begins, and a passage's `CharsPerSecond`.
@@ -99,6 +123,6 @@ Options, and any index or sum that the compiler couldn't prove safe, are checked
 ## Where things are
 - captions.stet is the interface, and speech.stet has the words and cues that the steps share.
 - webvtt/ reads and writes the format.
-- cleanup/ has the steps, in this order: overlap (with seam and spelling), timing, layout, deadlines, schedule (with catch_up) and pace.
+- cleanup/ has the steps, in this order: overlap (with seam, spelling and revision), revision_list, corrections (with its laws in accounting), timing, layout, deadlines, schedule (with catch_up) and pace.
 - tests/ compares whole files with plain models and known answers.
 - go/ has the Go package and the command. test/hosts.sh runs their tests.
