@@ -1,9 +1,8 @@
 # Notes
 
 ## Open questions
-- **Should the last spelling bring its spacing too?** We say no, since a cue has no spacing before its first word, and a line break would put a space into Chinese or Japanese. So "你好 我们" and then "你好，我们" is written "你好， 我们".
-- **Does the source name speakers only by voice tags, in every cue?** We assume so. "Ann: hello" is read as speech, and a cue with no tag doesn't continue the speaker before. Either can keep the overlap from being found.
-- **Does the reader's player show voice tags?** Names are written only as `<v Name>`, which a browser doesn't display by itself. Putting them in the text would add words that nobody said.
+- **Does a label count toward reading speed?** We say yes, since it's on the cue's lines and has to be read (rule 6). So a one-second "Not yet." can be too fast under a long name.
+- **May a label have a cue to itself?** We say yes, when the line limits leave no room for a word beside it. The name has to be whole and the limits have to hold (rule 5), so the words wait for the next cue.
 
 ## Rules that must always hold
 1. A word is dropped only when it repeats the end of the same speaker's adjoining cue, once any withdrawn words are taken off that end.
@@ -15,13 +14,16 @@
 7. A written cue starts at most two seconds after its first word, and every word before that one, has left the source's screen. The only excess is the millisecond that each cue needs in order to have a length.
 8. Only the last words of a speaker's adjoining cue are withdrawn, at most `MaxRevisedWords` at a time, and never the end of a sentence.
 9. With `MaxRevisedWords` at 0, no word is withdrawn or respelled.
+10. Every label names the person whose words follow it.
+11. The same spoken words are written, in the same order and under the same speakers, with `ShowNames` on or off.
+12. With `ShowNames` off, there are no labels, and they have no say in any answer.
 
 ## Other rules
 Reading
 - Cues are taken in order of their start times, and ties in the file's order.
 - A cue with no words is passed over, as if it weren't in the file, except that it's counted if it runs backward.
 - A line of spaces doesn't end a cue. But if one comes after a cue's words, with just one more line before the next cue's times, that line is the next cue's name.
-- Names have to match exactly, apart from whitespace. Text outside a voice tag belongs to one unnamed speaker, and never to whoever spoke in the cue before.
+- Only a voice tag names a speaker, so "Ann: hello" in a cue's text is speech. Names have to match exactly, apart from whitespace. Text outside a voice tag belongs to one unnamed speaker, and never to whoever spoke in the cue before.
 - Styles, regions, notes, cue names and settings, formatting tags and timestamps inside a cue aren't carried over.
 - Angle brackets that aren't a known tag, as in `<inaudible>` or `x < 5`, are kept as words. So is one that another tag follows before it's closed, as in `a<b so <v Bob>`. So is a formatting tag that holds words, as in `a<b and c>d`, unless they're a language or begin like `color=red`. But `<v and w>` is a voice tag.
 - Escapes are read as in HTML, so an unescaped `&copy=2` in a link becomes `©=2`. A ruby reading is kept as words after its text.
@@ -61,3 +63,14 @@ Writing
 - A source cue with no length, or a backward one, leaves the screen at its start.
 - To catch up, the cues that are in the way are cut to equal times, within about 3%, and one that needs less keeps its own. A cue may then start before its words' share of the time, but never before the source showed its first word. If no cue would be late, no time changes.
 - Reading speed counts the characters and spaces on a cue's lines. One speaker's fast cues are one passage if there's no gap between them.
+
+Labels, with `ShowNames` on
+- Each turn's captions begin with one label, however many cues or pauses the turn has. Turns are those of the words that are written, so an interruption that's all repeats doesn't begin one.
+- A label is the name as the voice tag has it, with all of its invisible marks, and then a colon. It's escaped like other text, and stands inside the voice tag.
+- A turn with no name is labelled "(unnamed):", with no voice tag. If it's the meeting's first turn, it has no label.
+- A space or a line break follows a label, even in Chinese or Japanese.
+- A label counts toward the line limits and the reading speed. It's divided into words as speech is, with the colon on the last, and wraps between them.
+- A cue only ends inside a label, or right after it, if the next word doesn't fit. A full stop in a name, as in "Dr. Lee", doesn't end a sentence.
+- A label takes none of its words' share of the time. A cue that's all label has no time of its own, so it gets a second, and the words wait for it. For rule 7, its first word is the turn's first.
+- Labels can move the breaks between cues, and so the times of cues, turns and fast passages.
+- A label isn't in the text of a turn, a fast passage or a revision, and has no say in which words are dropped or withdrawn. A fast passage that's all label has no text.
