@@ -2,6 +2,7 @@
 
 import ./cleanup/corrections
 import ./cleanup/deadlines
+import ./cleanup/labels
 import ./cleanup/layout { Caption, Limits }
 import ./cleanup/overlap { Reach, TrimmedCue }
 import ./cleanup/pace { Passage }
@@ -18,6 +19,7 @@ pub data Options {
   max_chars_per_second: Int = 20,  // A cue that's faster than this is listed.
   max_gap_ms: Millis = 500,        // Cues that are further apart than this don't adjoin.
   max_revised_words: Int = 0,      // Above 0, the recognizer's corrections are followed.
+  show_names: Bool = false,        // Each turn's captions begin with its speaker's name.
 }
 
 // All that one person said before another spoke. The speaker is empty if the file named nobody.
@@ -109,7 +111,7 @@ export fn clean(file: [u8], options: Options) -> Cleaned fails ReadError {
   corrections.apply(cues, edit trimmed, reach_of(options))
 
   limits = Limits { line_length: options.max_line_length, lines: options.max_lines }
-  captions = steady_captions(trimmed, limits)
+  captions = steady_captions(trimmed, limits, options.show_names)
 
   Cleaned {
     vtt: writer.write(captions),
@@ -154,14 +156,14 @@ spec fn is_turn_of(turn: Turn, run: [Caption]) -> Bool {
     and turn.speaker == first.speaker
     and turn.start_ms == first.start
     and turn.end_ms == last.end
-    and turn.text == speech.joined(layout.shown_words(run))
+    and turn.text == speech.joined(layout.spoken_words(run))
 }
 
 proof fn sizes_add_up(cues: [TrimmedCue]) {
   claim cues.flat_map(cue => cue.words).size == cues.sum(cue => cue.words.size)
 }
 
-fn steady_captions(cues: [TrimmedCue], limits: Limits) -> List<Caption> {
+fn steady_captions(cues: [TrimmedCue], limits: Limits, show_names: Bool) -> List<Caption> {
   // All remaining words appear once, in order, under their original speaker.
   claim layout.shown_words(result) == cues.flat_map(cue => cue.words)
   claim every caption in result { layout.has_one_voice(caption) }
@@ -169,7 +171,10 @@ fn steady_captions(cues: [TrimmedCue], limits: Limits) -> List<Caption> {
   claim every caption in result { layout.fits(caption.lines, limits) }
   claim schedule.is_playable(result)
 
-  var captions = layout.lay_out(timing.time_words(cues), limits)
+  var words = timing.time_words(cues)
+  if show_names { words = labels.add(words) }
+
+  var captions = layout.lay_out(words, limits)
   windows = deadlines.caption_windows(captions, cues)
   schedule.settle(edit captions, windows)
   captions

@@ -98,6 +98,7 @@ test "the defaults are those in the README" {
     max_chars_per_second: 20,
     max_gap_ms: 500,
     max_revised_words: 0,
+    show_names: false,
   }
 }
 

@@ -9,8 +9,12 @@ pub type Millis = Int
 // The name in a voice tag, which all of its words share. It's empty if nobody was named.
 pub type Speaker = Frozen<Text>
 
-// A word that's attached follows the one before it with no space.
-pub data Word { speaker: Speaker, text: Text, is_attached: Bool = false }
+pub data Word {
+  speaker: Speaker,
+  text: Text,
+  is_attached: Bool = false,  // It follows the word before it with no space.
+  is_label: Bool = false,     // It wasn't said, but is shown to name the speaker.
+}
 
 // A cue as a file gives it. In a damaged file, it may end before it starts.
 pub data Cue { start: Millis, end: Millis, words: List<Word> }
@@ -23,6 +27,18 @@ pub fn split_words(speaker: Speaker, text: Str) -> List<Word> {
 
     for at, part in split_unspaced(run) {
       words.push(Word { speaker, text: part, is_attached: at > 0 })
+    }
+  }
+
+  words
+}
+
+// Divides a label in the same way, but keeps even a mark that touches no word.
+pub fn split_label(speaker: Speaker, text: Str) -> List<Word> {
+  var words = List<Word>()
+  for run in unicode.words(text) {
+    for at, part in split_unspaced(run) {
+      words.push(Word { speaker, text: part, is_attached: at > 0, is_label: true })
     }
   }
 

@@ -10,7 +10,8 @@ pub data Window { opens: Millis, closes: Millis } where 0 <= opens <= closes
 // How far the captions may fall behind the source.
 const grace: Millis = 2000
 
-// Returns a window for each caption, where the captions hold the cues' new words.
+// Returns a window for each caption, where the captions hold the cues' new words. One that's all
+// label has the window of the word that follows it.
 pub fn caption_windows(captions: [Caption], cues: [TrimmedCue]) -> List<Window> {
   claim result.size == captions.size
 
@@ -18,7 +19,7 @@ pub fn caption_windows(captions: [Caption], cues: [TrimmedCue]) -> List<Window> 
   var windows = List<Window>(), first_word = 0
   for caption in captions {
     windows.push(by_word[first_word])
-    first_word += caption.lines.sum(line => line.size)
+    first_word += caption.lines.sum(line => line.count(word => not word.is_label))
   }
 
   windows

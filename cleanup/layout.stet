@@ -29,10 +29,17 @@ pub fn lay_out(words: [TimedWord], limits: Limits) -> List<Caption> {
   captions
 }
 
+// What was said in the captions, without any labels.
 pub fn plain_text(captions: [Caption]) -> Text {
-  claim result == speech.joined(shown_words(captions))
+  claim result == speech.joined(spoken_words(captions))
 
-  speech.join_words(captions.flat_map(caption => caption.lines.flat_map(line => line)))
+  var words = captions.flat_map(caption => caption.lines.flat_map(line => line))
+  words.retain(word => not word.is_label)
+  speech.join_words(words)
+}
+
+pub spec fn spoken_words(captions: [Caption]) -> [Word] {
+  shown_words(captions).filter(word => not word.is_label)
 }
 
 pub spec fn shown_words(captions: [Caption]) -> [Word] {

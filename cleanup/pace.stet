@@ -51,7 +51,7 @@ spec fn quotes_its_cues(passage: Passage, captions: [Caption]) -> Bool {
   run = captions[passage.first_cue - 1..passage.last_cue]
   passage.start_ms == run[0].start
     and passage.end_ms == run[run.size - 1].end
-    and passage.text == speech.joined(layout.shown_words(run))
+    and passage.text == speech.joined(layout.spoken_words(run))
     and every caption in run { passage.speaker == caption.speaker }
 }
 
@@ -88,7 +88,7 @@ fn is_too_fast(caption: Caption, max_rate: Int) -> Bool {
   i128(character_count(caption)) * 1000 > i128(max_rate) * i128(caption.end - caption.start)
 }
 
-// The spaces within a line count, and the speaker's name doesn't.
+// A label and the spaces within a line count, and the voice tag doesn't.
 fn character_count(caption: Caption) -> Int {
   claim result == caption.lines.sum(line => layout.line_width(line))
 
