@@ -111,8 +111,10 @@ fn best_size(words: [Word], limits: Limits) -> Size {
   (_, room) = fill(words, limits)
   if room == words.size { return room }
 
-  most = min(room, words.size - room / 2)
-  half = most / 2
+  // A label stays with its first word if there's room, even if the name has a full stop in it.
+  first_spoken = words[..room].find_where(word => not word.is_label) else return room
+  most = max(min(room, words.size - room / 2), first_spoken + 1)
+  half = max(most / 2, first_spoken)
   stop = words[half..most].find_last_where(word => word.ends_sentence()) else return most
   half + stop + 1
 }

@@ -154,3 +154,29 @@ test "a label counts toward reading speed, but isn't in a passage's text" {
   expect clean(blocks, with_names).fast_passages.map(each => (each.chars_per_second, each.text))
     == [(34.0, "Not yet.")]
 }
+
+test "a full stop in a name doesn't end the cue" {
+  cleaned = clean([(0, 6000, "<v Mary Jo Ann B. Lee>we can ship it on Friday")], Options {
+    ..with_names,
+    max_line_length: 26,
+    max_lines: 1,
+  })
+
+  expect_cues(cleaned, [
+    (0, 2000, "<v Mary Jo Ann B. Lee>Mary Jo Ann B. Lee: we can</v>"),
+    (2000, 6000, "<v Mary Jo Ann B. Lee>ship it on Friday</v>"),
+  ])
+}
+
+test "a cue of all label isn't made just to even out the last two" {
+  cleaned = clean([(0, 4000, "<v Mary Ann Lee>Not yet.")], Options {
+    ..with_names,
+    max_line_length: 17,
+    max_lines: 1,
+  })
+
+  expect_cues(cleaned, [
+    (0, 1000, "<v Mary Ann Lee>Mary Ann Lee: Not</v>"),
+    (1000, 4000, "<v Mary Ann Lee>yet.</v>"),
+  ])
+}
