@@ -16,6 +16,7 @@ test "a meeting gives the same result with empty cues as without them" (
   silences: [(Silence, Tick, Tick); 3],
   gap: Tick,
   max_revised_words: Tick,
+  show_names: Bool,
 ) {
   spoken = meeting.sources().filter(source => not source.words.is_empty())
   var file = "WEBVTT\n", backward = 0
@@ -29,7 +30,7 @@ test "a meeting gives the same result with empty cues as without them" (
     file.add(file_of([source]).trim_prefix("WEBVTT\n"))
   }
 
-  options = Options { max_gap_ms: gap * 250, max_revised_words }
+  options = Options { max_gap_ms: gap * 250, max_revised_words, show_names }
   plain = captions.clean(file_of(spoken), options)
   expect captions.clean(file, options)
     == Cleaned { ..plain, backward_cues: plain.backward_cues + backward }

@@ -44,8 +44,15 @@ test "a meeting looks the same with invisible marks as without them" (
   marks: [Mark; 5],
   width: Tick,
   max_revised_words: Tick,
+  show_names: Bool,
 ) {
-  options = Options { max_line_length: 2 + width * 3, max_chars_per_second: 5, max_revised_words }
+  options = Options {
+    max_line_length: 2 + width * 3,
+    max_chars_per_second: 5,
+    max_revised_words,
+    show_names,
+  }
+
   plain = captions.clean(marked_file(meeting.sources(), [Mark.absent; 5]), options)
   marked = captions.clean(marked_file(meeting.sources(), marks), options)
   expect unmarked(marked.vtt) == plain.vtt and marked.dropped_words == plain.dropped_words

@@ -3,7 +3,7 @@
 import /captions { Cleaned, Options }
 import /cleanup/revision_list { Revision }
 import ./blocks { Block, clean, transcript }
-import ./meetings { stamp }
+import ./meetings { Meeting, Tick, file_of, stamp }
 
 const with_names = Options { show_names: true }
 
@@ -179,4 +179,16 @@ test "a cue of all label isn't made just to even out the last two" {
     (0, 1000, "<v Mary Ann Lee>Mary Ann Lee: Not</v>"),
     (1000, 4000, "<v Mary Ann Lee>yet.</v>"),
   ])
+}
+
+test "where lines have room for labels and speed is no matter, only the cues' text changes" (
+  meeting: Meeting,
+  max_revised_words: Tick,
+) {
+  file = file_of(meeting.sources())
+  most = Int.max_value()
+  options = Options { max_line_length: most, max_chars_per_second: most, max_revised_words }
+  plain = captions.clean(file, options)
+  labelled = captions.clean(file, Options { ..options, show_names: true })
+  expect Cleaned { ..labelled, vtt: plain.vtt } == plain
 }

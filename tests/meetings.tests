@@ -1,10 +1,10 @@
 // Makes up meetings and their files, for varied_files.tests. It uses none of the library's code.
 
-pub table Voice | speaker: Str | opening: Str       | closing: Str {
-  ann           | "Ann"        | "<v Ann>"          | "</v>"
-  bob           | "Bob, R&D"   | "<v Bob, R&amp;D>" | "</v>"
-  unnamed       | ""           | ""                 | ""
-  other_ann     | "ann"        | "<v ann>"          | "</v>"
+pub table Voice | speaker: Str | opening: Str       | closing: Str | label: Str {
+  ann           | "Ann"        | "<v Ann>"          | "</v>"       | "Ann:"
+  bob           | "Bob, R&D"   | "<v Bob, R&amp;D>" | "</v>"       | "Bob, R&D:"
+  unnamed       | ""           | ""                 | ""           | "(unnamed):"
+  other_ann     | "ann"        | "<v ann>"          | "</v>"       | "ann:"
 }
 
 // Tokens with the same `word` are spellings of one word.
@@ -73,7 +73,7 @@ pub fn text_of(words: [Said]) -> Text {
   words.map(said => "{if said.is_attached { "" } else { " " }}{said.token.text}").join("").trim()
 }
 
-pub fn escaped(text: Str) -> Text { text.replace("<i>&", "&lt;i&gt;&amp;") }
+pub fn escaped(text: Str) -> Text { text.replace("&", "&amp;").replace("<i>", "&lt;i&gt;") }
 
 pub fn stamp(ms: Int) -> Text {
   clock = [ms / 3_600_000, ms / 60_000 % 60, ms / 1000 % 60].map(n => n.zero_pad(2)).join(":")

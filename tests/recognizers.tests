@@ -82,9 +82,16 @@ test "a meeting is written and timed as though no cue had shown its withdrawn wo
   updates: List<Update>,
   share_cues: Bool,
   width: Tick,
+  show_names: Bool,
 ) {
   recording = record(updates, share_cues)
-  options = Options { max_line_length: 2 + width * 4, max_lines: 1, max_chars_per_second: 6 }
+  options = Options {
+    max_line_length: 2 + width * 4,
+    max_lines: 1,
+    max_chars_per_second: 6,
+    show_names,
+  }
+
   cleaned =
     clean(blocks_without(recording.screens, []), Options { ..options, max_revised_words: 4 })
   meant = clean(blocks_without(recording.screens, recording.withdrawn), options)

@@ -11,7 +11,7 @@ import ./meetings {
 
 type Small = Int where 1 <= it <= 14
 type Gap = Int where 0 <= it <= 7
-data Settings { width: Small, height: Tick, speed: Small, gap: Gap }
+data Settings { width: Small, height: Tick, speed: Small, gap: Gap, show_names: Bool }
 
 fn options_of(settings: Settings) -> Options {
   Options {
@@ -19,6 +19,7 @@ fn options_of(settings: Settings) -> Options {
     max_lines: 1 + settings.height,
     max_chars_per_second: settings.speed,
     max_gap_ms: [0, 1, 99, 100, 250, 500, 750, 1000][settings.gap],
+    show_names: settings.show_names,
   }
 }
 
@@ -123,18 +124,45 @@ fn Model.position(self, voice: Voice, back: Int) -> Size {
   at
 }
 
+// A word that the reader sees. If nobody said it, it's part of a label.
+data Shown { voice: Voice, text: Text, width: Int, is_attached: Bool, said: Said? = none }
+
+fn model_shown(words: [Said], show_names: Bool) -> List<Shown> {
+  var shown = List<Shown>()
+  for number, turn in words.chunks_by(said => said.voice).list() {
+    voice = turn[0].voice
+    is_labelled = show_names and (number > 0 or voice != :unnamed)
+    if is_labelled {
+      for text in voice.label.words() {
+        shown.push(Shown { voice, text, width: text.size, is_attached: false })
+      }
+    }
+
+    for at, said in turn {
+      is_attached = said.is_attached and at > 0
+      shown.push(Shown { voice, text: said.token.text, width: said.token.width, is_attached, said })
+    }
+  }
+
+  shown
+}
+
+fn line_text(line: [Shown]) -> Text {
+  line.map(word => "{if word.is_attached { "" } else { " " }}{word.text}").join("").trim()
+}
+
 // A cue of the written file.
-data Written { number: Int, voice: Voice, start: Int, end: Int, lines: List<List<Said>> }
+data Written { number: Int, voice: Voice, start: Int, end: Int, lines: List<List<Shown>> }
 
 // Reads the written file, and expects it to have just these words, in order, under their speakers.
-fn read_back(vtt: Str, words: [Said]) -> List<Written> {
+fn read_back(vtt: Str, words: [Shown]) -> List<Written> {
   blocks = vtt.split_text("\n\n")
   expect blocks[0].trim_end() == "WEBVTT"
 
   var cues = List<Written>(), used = 0
   for at, block in blocks[1..] {
     cue = read_cue(block, at + 1, words[used..])
-    used += words_in([cue]).size
+    used += cue.lines.sum(line => line.size)
     cues.push(cue)
   }
 
@@ -142,7 +170,7 @@ fn read_back(vtt: Str, words: [Said]) -> List<Written> {
   cues
 }
 
-fn read_cue(block: Str, number: Int, words: [Said]) -> Written {
+fn read_cue(block: Str, number: Int, words: [Shown]) -> Written {
   rows = block.lines()
   (start, end) = (millis(rows[1][..12]), millis(rows[1][17..]))
   expect rows[0] == "{number}" and rows[1] == "{stamp(start)} --> {stamp(end)}"
@@ -152,12 +180,12 @@ fn read_cue(block: Str, number: Int, words: [Said]) -> Written {
   text = rows[2..].join("\n")
   expect text.starts_with(voice.opening) and text.ends_with(voice.closing)
 
-  var lines = List<List<Said>>(), rest = words
+  var lines = List<List<Shown>>(), rest = words
   for row in text.trim_prefix(voice.opening).trim_suffix(voice.closing).split('\n') {
     var size = 1
-    while size < rest.size and escaped(text_of(rest[..size])).size < row.size { size += 1 }
+    while size < rest.size and escaped(line_text(rest[..size])).size < row.size { size += 1 }
     line = rest[..size]
-    expect row == escaped(text_of(line)) and line.all(said => said.voice == voice)
+    expect row == escaped(line_text(line)) and line.all(word => word.voice == voice)
     lines.push(line)
     rest = rest[size..]
   }
@@ -171,12 +199,10 @@ fn millis(time: Str) -> Int {
 }
 
 fn words_in(cues: [Written]) -> List<Said> {
-  cues.flat_map(cue => cue.lines.flat_map(line => line))
+  cues.flat_map(cue => cue.lines.flat_map(line => line.filter_map(word => word.said)))
 }
 
-fn width(line: [Said]) -> Int {
-  line.sum(said => said.token.width) + text_of(line).count(" ")
-}
+fn width(line: [Shown]) -> Int { line.sum(word => word.width) + line_text(line).count(" ") }
 
 fn model_turns(cues: [Written]) -> List<Turn> {
   cues.chunks_by(cue => cue.voice).map(run => Turn {
@@ -223,12 +249,23 @@ fn check_lateness(cues: [Written], words: [Kept]) {
   }
 }
 
+// A cue may only end before its turn's first word if it has no room for the word that comes next.
+fn check_labels(cues: [Written], options: Options) {
+  for at, cue in cues {
+    if not words_in([cue]).is_empty() { continue }
+
+    longer = cue.lines[cue.lines.size - 1] + cues[at + 1].lines[0][..1]
+    expect cue.lines.size == options.max_lines and width(longer) > options.max_line_length
+  }
+}
+
 fn check_meeting(sources: [Source], options: Options) {
   cleaned = captions.clean(file_of(sources), options)
   model = model_of(sources, options)
   words = model.words
-  cues = read_back(cleaned.vtt, words.map(word => word.said))
+  cues = read_back(cleaned.vtt, model_shown(words.map(word => word.said), options.show_names))
   check_lateness(cues, words)
+  check_labels(cues, options)
   for at, cue in cues {
     expect cue.start < cue.end and cue.lines.size <= options.max_lines
     expect cue.lines.all(line => line.size == 1 or width(line) <= options.max_line_length)
@@ -291,9 +328,10 @@ test "the captions keep up however long a meeting goes on the same way" (
   drafts: [Draft; 3],
   rounds: Rounds,
   width: Tick,
+  show_names: Bool,
 ) {
   meeting = Meeting { voices, tokens, drafts: List.filled_by(rounds * 3, i => drafts[i % 3]) }
-  check_meeting(meeting.sources(), Options { max_line_length: 1 + width, max_lines: 1 })
+  check_meeting(meeting.sources(), Options { max_line_length: 1 + width, max_lines: 1, show_names })
 }
 
 test "every pair of spellings meets at a seam" {
