@@ -29,6 +29,7 @@ type Options struct {
 	MaxCharsPerSecond int           // a faster cue is listed
 	MaxGap            time.Duration // cues that are further apart don't adjoin
 	MaxRevisedWords   int           // that one revision may withdraw, up to 10, or 0 to follow no corrections
+	ShowNames         bool          // begin each turn's captions with its speaker's name
 	MaxMemory         uint64        // the bytes that one call may use, or 0 for no limit
 }
 
@@ -81,7 +82,7 @@ var ErrBadOptions = errors.New("bad options")
 var ErrTooLarge = errors.New("the file needs more memory than MaxMemory or the machine allows")
 
 // DefaultOptions returns two lines of 42 characters, 20 characters a second, a gap of half a
-// second, no corrections, and no limit on memory.
+// second, no corrections, no labels, and no limit on memory.
 func DefaultOptions() Options {
 	defaults := C.captions_default_options()
 	return Options{
@@ -90,6 +91,7 @@ func DefaultOptions() Options {
 		MaxCharsPerSecond: int(defaults.max_chars_per_second),
 		MaxGap:            time.Duration(defaults.max_gap_ms) * time.Millisecond,
 		MaxRevisedWords:   int(defaults.max_revised_words),
+		ShowNames:         bool(defaults.show_names),
 	}
 }
 
@@ -112,6 +114,7 @@ func Clean(file []byte, options Options) (*Result, error) {
 		max_chars_per_second: C.int64_t(options.MaxCharsPerSecond),
 		max_gap_ms:           C.int64_t(options.MaxGap.Milliseconds()),
 		max_revised_words:    C.int64_t(options.MaxRevisedWords),
+		show_names:           C.bool(options.ShowNames),
 	}
 	if err := checkOptions(heap, &limits); err != nil {
 		return nil, err

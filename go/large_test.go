@@ -94,6 +94,29 @@ func TestEightHoursOfCrosstalk(t *testing.T) {
 	}
 }
 
+// Every word is a turn, and its label takes two cues of its own.
+func TestEightHoursOfLabels(t *testing.T) {
+	const wordCount, wordMs = 115_200, 250
+
+	var file strings.Builder
+	file.WriteString("WEBVTT\n")
+	for i := range wordCount {
+		fmt.Fprintf(&file, "\n%s --> %[1]s\n<v Speaker %d>word%d\n", stamp(i*wordMs), i%2, i)
+	}
+
+	options := DefaultOptions()
+	options.ShowNames, options.MaxLineLength, options.MaxLines = true, 7, 1
+	got := mustClean(t, file.String(), options)
+	if cues := strings.Count(got.VTT, "-->"); len(got.Turns) != wordCount || cues != 3*wordCount {
+		t.Fatalf("got %d turns and %d cues", len(got.Turns), cues)
+	}
+	for i, turn := range got.Turns {
+		if delay := turn.StartMs - int64(i*wordMs); delay < 0 || delay > 2000 || turn.Text != fmt.Sprint("word", i) {
+			t.Fatalf("got %+v", turn)
+		}
+	}
+}
+
 // Each of these would take minutes if some step were quadratic.
 func TestHugeCues(t *testing.T) {
 	const n = 200_000

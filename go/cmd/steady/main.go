@@ -26,6 +26,7 @@ func run(args []string, stdout, stderr io.Writer) int {
 	flags.IntVar(&options.MaxCharsPerSecond, "speed", options.MaxCharsPerSecond, "characters read in a second")
 	flags.DurationVar(&options.MaxGap, "gap", options.MaxGap, "longest gap between cues that adjoin")
 	flags.IntVar(&options.MaxRevisedWords, "revised", options.MaxRevisedWords, "words that one revision may withdraw, from 0 to 10")
+	flags.BoolVar(&options.ShowNames, "names", options.ShowNames, "begin each turn's captions with its speaker's name")
 	wantsTurns := flags.Bool("turns", false, "print a transcript in place of the captions")
 	if flags.Parse(args) != nil {
 		return 2

@@ -82,6 +82,25 @@ revised: [0:01:04] (unnamed): "um" became ""
 	}
 }
 
+func TestNamesAreInTheCaptionsAndNotTheTranscript(t *testing.T) {
+	const file = "WEBVTT\n\n00:00.000 --> 00:02.000\n<v Ann Lee>Shall we ship?\n" +
+		"\n00:02.000 --> 00:04.000\n<v Bob>Not yet.\n"
+	path := filepath.Join(t.TempDir(), "question.vtt")
+	if err := os.WriteFile(path, []byte(file), 0o600); err != nil {
+		t.Fatal(err)
+	}
+
+	const cues = "WEBVTT\n\n1\n00:00:00.000 --> 00:00:02.000\n<v Ann Lee>Ann Lee: Shall we ship?</v>\n" +
+		"\n2\n00:00:02.000 --> 00:00:04.000\n<v Bob>Bob: Not yet.</v>\n"
+	const turns = "[0:00:00] Ann Lee: Shall we ship?\n[0:00:02] Bob: Not yet.\n"
+	for args, want := range map[string]string{"-names": cues, "-names -turns": turns, "-turns": turns} {
+		var output strings.Builder
+		if code := run(append(strings.Fields(args), path), &output, &output); code != 0 || output.String() != want {
+			t.Errorf("steady %s gave %d and %q", args, code, &output)
+		}
+	}
+}
+
 func TestUsage(t *testing.T) {
 	var output strings.Builder
 	if code := run(nil, &output, &output); code != 2 || !strings.HasPrefix(output.String(), "Usage") {
