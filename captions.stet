@@ -9,7 +9,7 @@ import ./cleanup/pace { Passage }
 import ./cleanup/revision_list { Revision }
 import ./cleanup/schedule
 import ./cleanup/timing
-import ./speech { Cue, Millis, Speaker }
+import ./speech { Cue, Millis, Speaker, Word }
 import ./webvtt/reader { Fault, ReadError }
 import ./webvtt/writer
 
@@ -133,15 +133,23 @@ fn reach_of(options: Options) -> Reach {
 // The rules pass over a cue with no words, as if it weren't in the file.
 spec fn spoken(cues: [Cue]) -> [Cue] { cues.filter(cue => cue.words.size > 0) }
 
-// Rules 1 to 5 of NOTES.md, under the caller's options.
+// Rules 1 to 5 and 10 to 12 of NOTES.md, under the caller's options.
 spec fn keep_the_rules(captions: [Caption], cues: [Cue], options: Options) -> Bool {
-  layout.shown_words(captions) == corrections.written_words(cues, reach_of(options))
+  shows_just(captions, corrections.written_words(cues, reach_of(options)), options.show_names)
     and schedule.is_playable(captions)
     and every caption in captions {
       layout.has_one_voice(caption)
         and 1 <= caption.lines.size <= options.max_lines
         and every line in caption.lines { layout.fits_line(line, options.max_line_length) }
     }
+}
+
+// The captions have these words, their turns' labels if those are wanted, and nothing else.
+spec fn shows_just(captions: [Caption], said: [Word], show_names: Bool) -> Bool {
+  shown = layout.shown_words(captions)
+  shown == (if show_names { labels.labelled(said) } else { said })
+    and labels.keeps_the_speech(shown, said)
+    and labels.names_who_follows(shown)
 }
 
 // There's one turn for each run of one speaker's captions, with its times and all of its words.
@@ -164,14 +172,19 @@ proof fn sizes_add_up(cues: [TrimmedCue]) {
 }
 
 fn steady_captions(cues: [TrimmedCue], limits: Limits, show_names: Bool) -> List<Caption> {
+  require every cue in cues {
+    every word in cue.words { not word.is_label }
+  }
+
   // All remaining words appear once, in order, under their original speaker.
-  claim layout.shown_words(result) == cues.flat_map(cue => cue.words)
+  claim shows_just(result, cues.flat_map(cue => cue.words), show_names)
   claim every caption in result { layout.has_one_voice(caption) }
 
   claim every caption in result { layout.fits(caption.lines, limits) }
   claim schedule.is_playable(result)
 
   var words = timing.time_words(cues)
+  proof labels.labels_do_no_harm(timing.untimed(words))
   if show_names { words = labels.add(words) }
 
   var captions = layout.lay_out(words, limits)
