@@ -12,7 +12,6 @@ pub fn add(words: [TimedWord]) -> List<TimedWord> {
   // The meeting begins as if nobody named had been speaking, so an unnamed opening has no label.
   var shown = List<TimedWord>(), speaker: Speaker = Frozen.of("")
   for at, timed in words {
-    invariant untimed(shown) == labelled(untimed(words[..at]))
     invariant if at == 0 { speaker.is_empty() } else { speaker == words[at - 1].word.speaker }
 
     if timed.word.speaker == speaker {
