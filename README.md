@@ -1,6 +1,6 @@
 # Meeting Caption Cleanup
 
-A library, written in Stet for Go programs, that turns rolling WebVTT meeting captions into steady ones. It drops the words that each cue repeats from the last, rebuilds each person's turns, writes new cues within line limits, and lists the passages that are too fast to read. It can also follow a live recognizer's corrections. It only works on the bytes that you pass it, so your service keeps the files.
+A library, written in Stet for Go programs, that turns rolling WebVTT meeting captions into steady ones. It drops the words that each cue repeats from the last, rebuilds each person's turns, writes new cues within line limits, and lists the passages that are too fast to read. It can also follow a live recognizer's corrections, and show who is speaking. It only works on the bytes that you pass it, so your service keeps the files.
 
 ## Try it
 You need Go 1.24 or later, and a C compiler for cgo.
@@ -49,6 +49,7 @@ for _, passage := range result.FastPassages {
 | `MaxCharsPerSecond` | 20 | A faster cue is listed |
 | `MaxGap` | 500 ms | Cues that are further apart don't adjoin. With somebody else's cue between them, the limit is at most 100 ms |
 | `MaxRevisedWords` | 0 | Words that one revision may withdraw, from 0 to 10. Above 0, corrections are followed, as below |
+| `ShowNames` | off | Begins each turn's captions with its speaker's name, as below |
 | `MaxMemory` | no limit | Bytes that one call may use. Set it if people upload the files |
 
 The result also has the `Turns`, the `Revisions`, a count of `DroppedWords`, and a count of `BackwardCues`, which ended before they started. Their words are kept, at a guessed time.
@@ -56,6 +57,20 @@ The result also has the `Turns`, the `Revisions`, a count of `DroppedWords`, and
 However long people talk at once, a cue starts at most two seconds after its first word, and every word before that one, has left the source's screen. Cues are shown for less time to keep up, and those that become too fast are listed. Each needs a millisecond, so thousands at one moment can run over.
 
 A file is refused with a `*ReadError` that names the line if it isn't UTF-8 or WebVTT, or has unreadable times, a mistyped arrow such as `->` between them, or text outside any cue. The other errors are `ErrBadOptions` and `ErrTooLarge`. Goroutines may call at once. An eight-hour meeting with a cue for every word takes about a second and 140 MB.
+
+## Showing who is speaking
+Names are written in voice tags, which a browser doesn't display, so its reader can't tell who said what, or that the speaker changed. Set `ShowNames`, or the command's `-names`, if the captions will be played in a browser, or in any other player that hides voice tags. Leave it off if your player shows them itself, or if the source already has names in its text, since the reader would get each name twice.
+
+Each turn's captions then begin with a label, which is the whole name and a colon:
+
+```
+<v Ann Lee>Ann Lee: Shall we ship?</v>
+```
+
+- A turn is labelled once, however many cues or pauses it has. Someone who goes on after an interruption is labelled again.
+- A turn with no name is labelled "(unnamed):", unless it's the meeting's first. So a file that names nobody has no labels.
+- A label isn't in the text of a turn, a fast passage or a revision, and the same spoken words are written with labels as without.
+- A label does count toward the line limits and the reading speed. So cues may break and be timed differently, and more of them may be listed as too fast.
 
 ## Following corrections
 A live recognizer changes its mind, so that "we should shift" becomes "we should ship on Friday". By default the reader gets both. Set `MaxRevisedWords`, or the command's `-revised N`, if your files come from such a recognizer and their transcripts show phrases twice, a little differently, or lack punctuation that came late. Start with 3, since a larger number is likelier to withdraw a real phrase. Leave it at 0 for captions that a person wrote, or that never rewrite a word.
@@ -74,6 +89,8 @@ revised: [0:00:02] Ann: "shift" became "ship on Friday"
 An eight-hour meeting with a revision in every other cue takes about half as long again as one with none.
 
 ## Limits
+- Only a voice tag names a speaker. "Ann: hello" in a cue's text is speech, and a cue with no tag is unnamed, whoever spoke before it. Either can keep the overlap from being found. With `ShowNames`, `<v Ann>Ann: hello` is shown as "Ann: Ann: hello".
+- A label that leaves no room for a word gets a cue to itself, or several, and the words wait for up to a second for each. If such a cue is too fast, its passage may have no text.
 - A word that was really said twice can be lost, since one word is enough to be overlap. "tell us" and then "US sales rose" loses "US".
 - So can words with someone's new words above them. "Ann: Yes." and then "Bob: Sure? Ann: Yes." loses the second answer.
 - With `MaxRevisedWords` above 0, a real phrase can be withdrawn. An unpunctuated "we can ship" and then "we can wait" is taken for a revision. In Chinese or Japanese, two characters are enough to match.
@@ -93,12 +110,13 @@ These are proved of `clean`, the function that Go calls, for any file and any va
 - A cue with no words has no say in which words are dropped.
 - Words are withdrawn exactly when a speaker's cue adjoins their latest, hasn't scrolled, has no overlap of theirs, and would have two words of it without them. They're the fewest that will do, the last of that latest cue, at most `MaxRevisedWords`, and none ends a sentence.
 - All remaining words appear once, in order, under their original speaker. For each speaker, the words that are written, dropped and withdrawn add up to the words in their cues.
+- With `ShowNames` on, the captions are those same words, and a label before each turn but an unnamed first one. Each label is made from the name of the person whose words follow it. That it spells that name and a colon is only tested. With it off, the captions have those words and nothing else.
 - With `MaxRevisedWords` at 0, nothing is withdrawn and each word keeps its first spelling. Above 0 it has its last, which always matches the first.
 - `Revisions` has each speaker's revisions in order, under their name, with the later cue's start and both texts as the source showed them, and nothing else. The order between different speakers' revisions is only tested.
 - Every cue ends after it starts, the cues start in order, and nobody has two on screen at once.
-- Every cue keeps to `MaxLines` and `MaxLineLength`, except that a word longer than a line stands alone. A line's length is its spaces and each word's visible characters, as Stet's `unicode.grapheme_count` counts them.
-- A cue is in a listed passage exactly when it's over `MaxCharsPerSecond`, by the same count. The passages are in order, share no cue, and have their own cues' speaker, times and words.
-- There's one turn for each run of one speaker's cues, with its times and all of its words.
+- Every cue keeps to `MaxLines` and `MaxLineLength`, except that a word longer than a line stands alone. A line's length is its spaces and each word's visible characters, a label's too, as Stet's `unicode.grapheme_count` counts them.
+- A cue is in a listed passage exactly when it's over `MaxCharsPerSecond`, by the same count. The passages are in order, share no cue, and have their own cues' speaker, times and spoken words, without any label.
+- There's one turn for each run of one speaker's cues, with its times and all of its spoken words, without its label.
 - `DroppedWords` and `BackwardCues` are exact, and a file is refused only if the reader refuses it.
 
 The step that times the cues is proved to start each by the deadline that it's given, unless the cue starts together with an earlier one, or a millisecond after one of its own speaker's. Working out those deadlines, two seconds after the words leave the source's screen, is only tested.
@@ -109,20 +127,21 @@ One part of the format is proved too: a time of under 2^32 hours reads back as i
 - The rest of reading and writing WebVTT: which files are refused, that no word is skipped, the order of the cues, dividing text into words, and finding each word's speaker. Generated names and words are written and read back.
 - Which characters are invisible marks, such as `&lrm;`, and that they change nothing that can be seen.
 - That a cue with no words changes nothing else, apart from `BackwardCues`.
-- The written file as a whole. Generated meetings vary the spellings, the speakers, the order of cues and every option but `MaxMemory`. The written words and the revisions are compared with a plain model, and the turns and fast passages with the written cues.
+- The written file as a whole. Generated meetings vary the spellings, the speakers, the order of cues and every option but `MaxMemory`. The written words, the labels and the revisions are compared with a plain model, and the turns and fast passages with the written cues.
 - That a conversation comes back exactly from cues that scroll over it, even if people repeat themselves or roll at once.
 - That a meeting is timed as though no cue had shown its withdrawn words, and that a respelled word keeps its time.
 - That no cue starts before the source showed its first word, or more than two seconds late, beyond what a millisecond for each cue forces. Generated meetings are compared with a plain model of when each word is on screen.
 - That catching up shares the time evenly, and changes no times where nothing is late. How near the times otherwise are to the original's.
+- That a label stays with its first word wherever there's room, and takes none of the words' time.
 - Where lines and cues break, where one passage ends and the next begins, and a passage's `CharsPerSecond`.
 - That a call finishes without a panic, even on a damaged file.
 - The Go package and its command, including concurrent calls and very large files.
 
-Options, and any index or sum that the compiler couldn't prove safe, are checked at run time. A failed check is returned as an error.
+Options, and any index or sum that the compiler couldn't prove safe, are checked at run time. So is that no word of the source is marked as a label. A failed check is returned as an error.
 
 ## Where things are
 - captions.stet is the interface, and speech.stet has the words and cues that the steps share.
 - webvtt/ reads and writes the format.
-- cleanup/ has the steps, in this order: overlap (with seam, spelling and revision), revision_list, corrections (with its laws in accounting), timing, layout, deadlines, schedule (with catch_up) and pace.
+- cleanup/ has the steps, in this order: overlap (with seam, spelling and revision), revision_list, corrections (with its laws in accounting), timing, labels, layout, deadlines, schedule (with catch_up) and pace.
 - tests/ compares whole files with plain models and known answers.
 - go/ has the Go package and the command. test/hosts.sh runs their tests.
