@@ -103,23 +103,23 @@ An eight-hour meeting with a revision in every other cue takes about half as lon
 [NOTES.md](NOTES.md) has the exact rules, and the open questions.
 
 ## What's proved
-These are proved of `clean`, the function that Go calls, for any file and any valid options, whenever it returns. The proofs start at the cues that the reader gives it, and stop at the cues that it hands to the writer.
-- A word is dropped only if it's among a speaker's first words in a cue, those match their last words in their latest cue, once any withdrawn words are off, and that cue adjoins: the gap is within `MaxGap`, and within 100 ms if somebody else's cue came in between.
-- The longest such match is always dropped, with two exceptions. If a cue begins with the end of the one before, speakers and all, the rest of it is new and is kept. And a single word is kept if it ended a sentence in a longer cue and comes back written differently. Which words end a sentence is only tested.
-- Matching ignores only invisible marks, the listed quotes and punctuation around a word, the shape of an apostrophe, and what Stet's `unicode.name_key` folds. That this folds just case and the encoding of accents is only tested.
+These are proved of `clean`, the function that Go calls, for any file and any valid options, whenever it returns. They're about the words and speakers that were found in the file. Finding those, and writing the new cues out as WebVTT, is only tested. So is which words end a sentence, which several rules depend on.
+- A word is dropped only if it's among a speaker's first words in a cue, and those match the end of that speaker's latest cue, once any withdrawn words are off. The two cues have to adjoin: the gap is within `MaxGap`, and within 100 ms if somebody else's cue came in between.
+- The longest such match is always dropped, with two exceptions. A cue that begins with the end of the one before, speakers and all, has scrolled, so the rest of it is new and is kept. And a single word is kept if it ended a sentence in a longer cue and comes back written differently.
+- Matching ignores only invisible marks, the shape of an apostrophe, case, how an accent is encoded, and certain quotes and punctuation around a word. [cleanup/spelling.stet](cleanup/spelling.stet) lists those, and any other mark stops a match. Case and accents are handled by Stet's Unicode library, and it's only tested that this ignores nothing more.
 - A cue with no words has no say in which words are dropped.
-- Words are withdrawn exactly when a speaker's cue adjoins their latest, hasn't scrolled, has no overlap of theirs, and would have two words of it without them. They're the fewest that will do, the last of that latest cue, at most `MaxRevisedWords`, and none ends a sentence.
+- Words are withdrawn exactly when a speaker's cue adjoins their latest, hasn't scrolled, and repeats none of it, but would repeat at least two words if those were gone. They're the fewest that will do, from the end of that latest cue, at most `MaxRevisedWords`, and none was found to end a sentence.
 - All remaining words appear once, in order, under their original speaker. For each speaker, the words that are written, dropped and withdrawn add up to the words in their cues.
-- With `ShowNames` on, the captions are those same words, and a label before each turn but an unnamed first one. Each label is made from the name of the person whose words follow it. That it spells that name and a colon is only tested. With it off, the captions have those words and nothing else.
+- With `ShowNames` off, the captions have those words and nothing else. With it on, they have the same words, and a label before each turn but an unnamed first one. Each label is in a cue of the person whose words follow it. That a label shows their name, and isn't blank or someone else's, is only tested.
 - With `MaxRevisedWords` at 0, nothing is withdrawn and each word keeps its first spelling. Above 0 it has its last, which always matches the first.
 - `Revisions` has each speaker's revisions in order, under their name, with the later cue's start and both texts as the source showed them, and nothing else. The order between different speakers' revisions is only tested.
 - Every cue ends after it starts, the cues start in order, and nobody has two on screen at once.
-- Every cue keeps to `MaxLines` and `MaxLineLength`, except that a word longer than a line stands alone. A line's length is its spaces and each word's visible characters, a label's too, as Stet's `unicode.grapheme_count` counts them.
+- Every cue keeps to `MaxLines` and `MaxLineLength`, except that a word longer than a line stands alone. A line's length is its spaces and each word's visible characters, a label's too, as Stet's Unicode library counts them.
 - A cue is in a listed passage exactly when it's over `MaxCharsPerSecond`, by the same count. The passages are in order, share no cue, and have their own cues' speaker, times and spoken words, without any label.
 - There's one turn for each run of one speaker's cues, with its times and all of its spoken words, without its label.
-- `DroppedWords` and `BackwardCues` are exact, and a file is refused only if the reader refuses it.
+- `DroppedWords` and `BackwardCues` are exact. Once a file's cues have been read, no later step refuses it.
 
-The step that times the cues is proved to start each by the deadline that it's given, unless the cue starts together with an earlier one, or a millisecond after one of its own speaker's. Working out those deadlines, two seconds after the words leave the source's screen, is only tested.
+The two-second limit on lateness is only partly proved. Each cue is given a deadline, and is proved to start by it, unless it starts together with an earlier cue, or a millisecond after one of its own speaker's. That the deadline is two seconds after the words leave the source's screen is only tested.
 
 One part of the format is proved too: a time of under 2^32 hours reads back as it was written.
 
