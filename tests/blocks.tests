@@ -21,3 +21,8 @@ pub fn written(cleaned: Cleaned) -> List<Block> {
     (cue.start, cue.end, "<v {cue.words[0].speaker}>{cue.words.map(word => word.text).join(" ")}")
   })
 }
+
+// Adjoining cues of Ann's, of two seconds each.
+pub fn from_ann(texts: [Text]) -> List<Block> {
+  List.filled_by(texts.size, i => (i * 2000, i * 2000 + 2000, "<v Ann>{texts[i]}</v>"))
+}
