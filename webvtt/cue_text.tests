@@ -59,3 +59,28 @@ test "words in brackets are kept, whichever formatting tag they begin like" (
   text = "x<{name} {([first, second] + rest).map(word => word.text).join(" ")}>y"
   expect speech.join_words(parse(text)) == text
 }
+
+const known_names: List<Text> = ["v", "b", "c", "i", "u", "br", "rt", "ruby", "lang", "font"]
+
+// A name ends at a class or a space. Any other character makes it a longer name.
+fn expect_kept_with(c: Char) {
+  if c.is_space() or c is ('.' | '>') { return }
+
+  for name in known_names {
+    for inside in ["{name}{c}é", "/{name}{c}é", "{name}{c}x y", "é{c}é{name}"] {
+      words = parse("<v Ann>a <{inside}> z")
+      expect speech.join_words(words) == "a <{inside}> z"
+      expect words.all(word => "{word.speaker}" == "Ann")
+    }
+  }
+}
+
+test "brackets keep their words and their speaker unless the whole name is known" (c: Char) {
+  expect_kept_with(c)
+}
+
+test "that holds whichever ASCII or Latin character follows a known name" {
+  for code in 0..0x250 {
+    expect_kept_with(Char.of(u32(code)) else panic("it's no surrogate"))
+  }
+}
