@@ -17,6 +17,7 @@
 10. Every label names the person whose words follow it.
 11. The same spoken words are written, in the same order and under the same speakers, with `ShowNames` on or off.
 12. With `ShowNames` off, there are no labels, and they have no say in any answer.
+13. Words in brackets that aren't a tag are kept, under the person who said them.
 
 ## Other rules
 Reading
@@ -25,7 +26,7 @@ Reading
 - A line of spaces doesn't end a cue. But if one comes after a cue's words, with just one more line before the next cue's times, that line is the next cue's name.
 - Only a voice tag names a speaker, so "Ann: hello" in a cue's text is speech. Names have to match exactly, apart from whitespace. Text outside a voice tag belongs to one unnamed speaker, and never to whoever spoke in the cue before.
 - Styles, regions, notes, cue names and settings, formatting tags and timestamps inside a cue aren't carried over.
-- Angle brackets that aren't a known tag, as in `<inaudible>` or `x < 5`, are kept as words. So is one that another tag follows before it's closed, as in `a<b so <v Bob>`. So is a formatting tag that holds words, as in `a<b and c>d`, unless they're a language or begin like `color=red`. But `<v and w>` is a voice tag.
+- Angle brackets are a tag only if the whole name, up to a class or a space, is a known one. Others, as in `<inaudible>`, `<b站>` or `x < 5`, are kept as words. So is one that another tag follows before it's closed, as in `a<b so <v Bob>`. So is a formatting tag that holds words, as in `a<b and c>d`, unless they're a language or begin like `color=red`. But `<v and w>` is a voice tag.
 - Escapes are read as in HTML, so an unescaped `&copy=2` in a link becomes `©=2`. A ruby reading is kept as words after its text.
 - A time may have unpadded fields or a decimal comma. It needs three decimal digits, and hours that fit in 32 bits.
 - Outside a note, a line that begins with a time, dashes of any kind, `>` and a second time is meant as a cue's times. Unless its arrow is `-->`, the file is refused for bad times at that line. Spaces may stand anywhere between the times, and anything may follow them. `10:00 -> 11:00 works` is speech, since those aren't a cue's times. A note is a block that begins with NOTE, so the header is never one.

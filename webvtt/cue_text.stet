@@ -56,7 +56,7 @@ fn cut_tag(piece: Str) -> (Str, Tag?) {
   (piece, none)
 }
 
-const name_bytes = ascii_set_where(c => c is not ('.' | '<' | ' ' | '\t' | '\n'))
+const name_ends = ascii_set(".< \t\n")
 
 // Reads what stands between "<" and ">", such as "v.loud Ann Lee".
 fn parse_tag(inside: Str) -> Tag? {
@@ -64,10 +64,10 @@ fn parse_tag(inside: Str) -> Tag? {
     inside.bytes.skip(0, timestamp.symbols) == inside.size and timestamp.parse(inside) is not none
   if is_time { return :decoration }
 
-  name = inside[..inside.bytes.skip(0, name_bytes)]
+  name = inside[..(inside.bytes.find_in(name_ends) else inside.size)]
 
   // Only a speaker's name may hold a "<". Otherwise this is speech, as in "j <i or <inaudible>".
-  if name != "v" and inside.has('<') { return none }
+  if inside.starts_with("v<") or (name != "v" and inside.has('<')) { return none }
 
   if name == "v" { return :voice(voice_name(inside)) }
   if name == "/v" { return :voice_end }
