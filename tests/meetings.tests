@@ -21,7 +21,10 @@ pub table Token | text: Str  | word: Int | width: Int | ends_sentence: Bool {
   markup        | "<i>&"     | 6         | 4          | false
   han           | "会"       | 7         | 1          | false
   han_stop      | "会。"     | 7         | 2          | true
+  han_comma     | "会，"     | 7         | 2          | false
 }
+
+pub fn Token.is_punctuated(self) -> Bool { @ends_sentence or self is (:we_are_curly | :han_comma) }
 
 pub data Said { voice: Voice, token: Token, is_attached: Bool }
 pub data Source { start: Int, end: Int, words: List<Said> }
@@ -50,7 +53,8 @@ fn Meeting.words_of(self, draft: Draft) -> List<Said> {
   var words = List<Said>()
   for (who, what) in draft.words {
     (voice, token) = (@voices[who], @tokens[what])
-    is_attached = words.last() is some(last) and last.voice == voice and token is (:han | :han_stop)
+    is_attached =
+      words.last() is some(last) and last.voice == voice and token.word == Token.han.word
     words.push(Said { voice, token, is_attached })
   }
 

@@ -99,7 +99,13 @@ fn model_of(unsorted: [Source], options: Options) -> Model {
       }
 
       if rank >= seam.repeats {
-        model.words.push(Kept { said, appears: source.start, leaves })
+        // A space stands in for punctuation that came too late to be written.
+        is_parted = options.max_revised_words == 0
+          and said.is_attached
+          and source.words[i - 1].token.is_punctuated()
+          and not model.words[model.position(said.voice, 1)].said.token.is_punctuated()
+        spaced = Said { ..said, is_attached: said.is_attached and not is_parted }
+        model.words.push(Kept { said: spaced, appears: source.start, leaves })
         continue
       }
 
