@@ -37,6 +37,7 @@ Reading
 Overlap
 - A cue adjoins its speaker's latest cue if that ended at most `MaxGap` before. If somebody else's cue came in between, the gap may be at most 100 ms, or `MaxGap` if that's less. So the second answer in "Yes." "Sure?" "Yes." is kept if it starts over 100 ms after the first ends, and so are words that a source restates after a longer interruption.
 - The longest match is dropped. With `MaxRevisedWords` at 0, the spelling that came first is kept.
+- At 0, if the later cue has sentence punctuation between the repeated words and the new ones, and none is written there, a space stands in its place. It counts like any other space. So "不" and then "不，要" gives "不 要". Punctuation that arrives further back is lost, and leaves no space.
 - One word is enough to be overlap, since a cue that grows word by word begins that way. So "very" and then "very good" loses a "very", "tell us" and then "US sales rose" loses "US", and one Chinese character is enough too.
 - Words can be overlap even with someone's new words above them, since a source may give each speaker a fixed line. So "Ann: Yes." and then "Bob: Sure? Ann: Yes." loses the second answer.
 - A cue that begins with the end of the one before, speakers and all, has scrolled, and the rest of it is new. So "Ann: Yes. Bob: Sure?" and then "Bob: Sure? Ann: Yes." keeps both answers. In any other cue, each speaker is matched separately.

@@ -93,6 +93,7 @@ An eight-hour meeting with a revision in every other cue takes about half as lon
 - A label that leaves no room for a word gets a cue to itself, or several, and the words wait for up to a second for each. If such a cue is too fast, its passage may have no text.
 - A word that was really said twice can be lost, since one word is enough to be overlap. "tell us" and then "US sales rose" loses "US".
 - So can words with someone's new words above them. "Ann: Yes." and then "Bob: Sure? Ann: Yes." loses the second answer.
+- With `MaxRevisedWords` at 0, punctuation that comes late is lost. Between the repeated words and the new ones, a space stands in its place, so "不" and then "不，要发布。" gives "不 要发布。". Further back, among the repeated words, nothing does, and **that can change the meaning in Chinese or Japanese**. "不要" and then "不，要发布。" (No, we must release) gives "不要发布。" (Don't release). Set it above 0 if your source adds punctuation that way.
 - With `MaxRevisedWords` above 0, a real phrase can be withdrawn. An unpunctuated "we can ship" and then "we can wait" is taken for a revision. In Chinese or Japanese, two characters are enough to match.
 - A correction that leaves fewer than two words to match, or changes a finished sentence, still shows both versions. So does one that reaches back more than `MaxRevisedWords`, or whose cue has scrolled or happens to begin with the word that the last one ended on.
 - The last spelling wins even if it's worse. If a source puts a capital on each cue's first word, those capitals end up in the middle of sentences.
@@ -142,6 +143,6 @@ Options, and any index or sum that the compiler couldn't prove safe, are checked
 ## Where things are
 - captions.stet is the interface, and speech.stet has the words and cues that the steps share.
 - webvtt/ reads and writes the format.
-- cleanup/ has the steps, in this order: overlap (with seam, spelling and revision), revision_list, corrections (with its laws in accounting), timing, labels, layout, deadlines, schedule (with catch_up) and pace.
+- cleanup/ has the steps, in this order: overlap (with seam, spelling and revision), revision_list, corrections (with its laws in accounting), timing, spacing, labels, layout, deadlines, schedule (with catch_up) and pace.
 - tests/ compares whole files with plain models and known answers.
 - go/ has the Go package and the command. test/hosts.sh runs their tests.

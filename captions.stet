@@ -8,6 +8,7 @@ import ./cleanup/overlap { Reach, TrimmedCue }
 import ./cleanup/pace { Passage }
 import ./cleanup/revision_list { Revision }
 import ./cleanup/schedule
+import ./cleanup/spacing
 import ./cleanup/timing
 import ./speech { Cue, Millis, Speaker, Word }
 import ./webvtt/reader { Fault, ReadError }
@@ -111,7 +112,7 @@ export fn clean(file: [u8], options: Options) -> Cleaned fails ReadError {
   corrections.apply(cues, edit trimmed, reach_of(options))
 
   limits = Limits { line_length: options.max_line_length, lines: options.max_lines }
-  captions = steady_captions(trimmed, limits, options.show_names)
+  captions = steady_captions(trimmed, limits, options)
 
   Cleaned {
     vtt: writer.write(captions),
@@ -135,7 +136,7 @@ spec fn spoken(cues: [Cue]) -> [Cue] { cues.filter(cue => cue.words.size > 0) }
 
 // Rules 1 to 5 and 10 to 12 of NOTES.md, under the caller's options.
 spec fn keep_the_rules(captions: [Caption], cues: [Cue], options: Options) -> Bool {
-  shows_just(captions, corrections.written_words(cues, reach_of(options)), options.show_names)
+  shows_just(captions, corrections.written_words(cues, reach_of(options)), options)
     and schedule.is_playable(captions)
     and every caption in captions {
       layout.has_one_voice(caption)
@@ -145,9 +146,10 @@ spec fn keep_the_rules(captions: [Caption], cues: [Cue], options: Options) -> Bo
 }
 
 // The captions have these words, their turns' labels if those are wanted, and nothing else.
-spec fn shows_just(captions: [Caption], said: [Word], show_names: Bool) -> Bool {
+spec fn shows_just(captions: [Caption], said: [Word], options: Options) -> Bool {
   shown = layout.shown_words(captions)
-  shown == (if show_names { labels.labelled(said) } else { said })
+  spaced = spacing.spaced(said, options.max_revised_words > 0)
+  shown == (if options.show_names { labels.labelled(spaced) } else { spaced })
     and labels.keeps_the_speech(shown, said)
     and labels.names_who_follows(shown)
 }
@@ -171,21 +173,22 @@ proof fn sizes_add_up(cues: [TrimmedCue]) {
   claim cues.flat_map(cue => cue.words).size == cues.sum(cue => cue.words.size)
 }
 
-fn steady_captions(cues: [TrimmedCue], limits: Limits, show_names: Bool) -> List<Caption> {
+fn steady_captions(cues: [TrimmedCue], limits: Limits, options: Options) -> List<Caption> {
   require every cue in cues {
     every word in cue.words { not word.is_label }
   }
 
   // All remaining words appear once, in order, under their original speaker.
-  claim shows_just(result, cues.flat_map(cue => cue.words), show_names)
+  claim shows_just(result, cues.flat_map(cue => cue.words), options)
   claim every caption in result { layout.has_one_voice(caption) }
 
   claim every caption in result { layout.fits(caption.lines, limits) }
   claim schedule.is_playable(result)
 
   var words = timing.time_words(cues)
+  spacing.keep_apart(edit words, has_last_spellings: options.max_revised_words > 0)
   proof labels.labels_do_no_harm(timing.untimed(words))
-  if show_names { words = labels.add(words) }
+  if options.show_names { words = labels.add(words) }
 
   var captions = layout.lay_out(words, limits)
   windows = deadlines.caption_windows(captions, cues)

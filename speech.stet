@@ -12,8 +12,9 @@ pub type Speaker = Frozen<Text>
 pub data Word {
   speaker: Speaker,
   text: Text,
-  is_attached: Bool = false,  // It follows the word before it with no space.
-  is_label: Bool = false,     // It wasn't said, but is shown to name the speaker.
+  is_attached: Bool = false,          // It follows the word before it with no space.
+  follows_punctuation: Bool = false,  // In its own cue, it's attached to sentence punctuation.
+  is_label: Bool = false,             // It wasn't said, but is shown to name the speaker.
 }
 
 // A cue as a file gives it. In a damaged file, it may end before it starts.
@@ -25,8 +26,10 @@ pub fn split_words(speaker: Speaker, text: Str) -> List<Word> {
   for run in unicode.words(text) {
     if run.chars.all(is_invisible) { continue }
 
-    for at, part in split_unspaced(run) {
-      words.push(Word { speaker, text: part, is_attached: at > 0 })
+    parts = split_unspaced(run)
+    for at, part in parts {
+      follows_punctuation = at > 0 and is_punctuated(parts[at - 1])
+      words.push(Word { speaker, text: part, is_attached: at > 0, follows_punctuation })
     }
   }
 
@@ -96,13 +99,23 @@ fn is_invisible(c: Char) -> Bool {
     | '\u{200b}' | '\u{2060}' | '\u{feff}'
 }
 
-pub fn Word.ends_sentence(self) -> Bool {
-  text = visible(@text)
-  var unquoted = unicode.split_suffix_where(text, is_quote).0
-  unquoted.next_back() is some(last) and is_stop(last)
+pub fn Word.ends_sentence(self) -> Bool { last_in_quotes(@text) is some(last) and is_stop(last) }
+
+pub fn is_punctuated(text: Str) -> Bool {
+  last_in_quotes(text) is some(last) and is_sentence_punctuation(last)
 }
 
-pub fn is_stop(c: Char) -> Bool { c is '.' | '?' | '!' | '…' | '。' | '？' | '！' | '؟' | '।' }
+// The last character that can be seen, before any closing quotes.
+fn last_in_quotes(text: Str) -> Char? {
+  var inside = unicode.split_suffix_where(text, c => is_quote(c) or is_invisible(c)).0
+  inside.next_back()
+}
+
+pub fn is_sentence_punctuation(c: Char) -> Bool {
+  is_stop(c) or c is (',' | ';' | ':' | '，' | '、' | '،')
+}
+
+fn is_stop(c: Char) -> Bool { c is '.' | '?' | '!' | '…' | '。' | '？' | '！' | '؟' | '।' }
 
 pub fn is_quote(c: Char) -> Bool { c is '"' | '“' | '”' | '„' | '«' | '»' | '「' | '」' }
 

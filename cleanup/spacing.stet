@@ -1,0 +1,33 @@
+// Keeps words apart where the punctuation that divided them isn't written.
+//
+// Chinese and Japanese have no space after a comma. So without its comma, "不，要" (No, we must)
+// would read as "不要" (Don't).
+
+import /speech { Word }
+import ./timing { TimedWord, untimed }
+
+// If the words have their last spellings, a mark that's gone was taken back, and wasn't just late.
+pub fn keep_apart(edit words: List<TimedWord>, has_last_spellings: Bool) {
+  claim untimed(words) == spaced(untimed(old words), has_last_spellings)
+
+  for at in 1..words.size {
+    if needs_space(words[at - 1].word, words[at].word, has_last_spellings) {
+      words[at].word.is_attached = false
+    }
+  }
+}
+
+fn needs_space(previous: Word, word: Word, has_last_spellings: Bool) -> Bool {
+  word.follows_punctuation and not has_last_spellings and not speech.is_punctuated(previous.text)
+}
+
+// The same words, with a space wherever one stands in for punctuation.
+pub spec fn spaced(words: [Word], has_last_spellings: Bool) -> [Word] {
+  last = words.last() else return []
+  before = words[..words.size - 1]
+  gains_space = last.follows_punctuation
+    and before.last() is some(previous)
+    and not (has_last_spellings or speech.is_punctuated(previous.text))
+  spaced(before, has_last_spellings)
+    + [Word { ..last, is_attached: last.is_attached and not gains_space }]
+}
