@@ -52,3 +52,25 @@ test "punctuation that arrives among the repeated words is lost by default" {
 test "punctuation that a correction takes away leaves no space" {
   expect_turn(["不，要", "不要发布。"], 3, "不要发布。", dropped: 2)
 }
+
+test "a finished sentence isn't withdrawn, whatever closes it and in any script" {
+  (earlier, later) = each(
+    ("She said, ‘I think we can ship.’", "We can wait."),
+    ("She said, 'I think we can ship.'", "We can wait."),
+    ("(I think we can ship.)", "We can wait."),
+    ("[I think we can ship.]", "We can wait."),
+    ("<Oh, we can ship.>", "We can wait."),
+    ("یہ کام آسان ہے۔", "یہ کام ضروری ہے۔"),
+    ("这个方案很好．", "这个方案不行"),
+    ("Είναι αυτό εύκολο;", "Είναι αυτό αναγκαίο"),
+  )
+  expect_turn([earlier, later], 3, "{earlier} {later}", dropped: 0)
+}
+
+test "a closing bracket or a semicolon doesn't end a sentence by itself" {
+  end = each("ship)", "ship;")
+  cleaned =
+    clean(from_ann(["(I think we can {end}", "We can wait."]), Options { max_revised_words: 3 })
+  expect transcript(cleaned) == "Ann: (I think We can wait."
+  expect cleaned.revisions.map(each => each.withdrawn) == [end]
+}
