@@ -1,3 +1,5 @@
+import ./tests/sentence_ends { all_stops }
+
 fn words_of(text: Str) -> List<Word> { split_words(Frozen.of(""), text) }
 
 expect words_of("はい、Go言語 well-known 안녕").map(word => word.text).join("|")
@@ -34,14 +36,14 @@ test "an invisible mark stays with its word, and is never a word itself" {
 }
 
 test "only these marks end a sentence" {
-  var stops = ""
-  for code in 0..0x10000 {
+  var stops = List<Char>()
+  for code in 0..=0x10ffff {
     c = Char.of(u32(code)) else continue
     word = Word { speaker: Frozen.of(""), text: "no{c}" }
-    if word.ends_sentence() { stops.push_char(c) }
+    if word.ends_sentence() { stops.push(c) }
   }
 
-  expect stops == "!.?؟।…。！？"
+  expect stops == all_stops()
 }
 
 test "a sentence may end inside quotes" {
