@@ -12,7 +12,7 @@
 5. Written cues keep to the line limits, unless one word is longer than a line.
 6. Every cue that's too fast to read is listed, and no other is.
 7. A written cue starts at most two seconds after its first word, and every word before that one, has left the source's screen. The only excess is the millisecond that each cue needs in order to have a length.
-8. Only the last words of a speaker's adjoining cue are withdrawn, at most `MaxRevisedWords` at a time, and never the end of a sentence.
+8. Only the last words of a speaker's adjoining cue are withdrawn, at most `MaxRevisedWords` at a time, and never the end of a sentence, in any script.
 9. With `MaxRevisedWords` at 0, no word is withdrawn or respelled.
 10. Every label names the person whose words follow it.
 11. The same spoken words are written, in the same order and under the same speakers, with `ShowNames` on or off.
@@ -31,6 +31,7 @@ Reading
 - A time may have unpadded fields or a decimal comma. It needs three decimal digits, and hours that fit in 32 bits.
 - Outside a note, a line that begins with a time, dashes of any kind, `>` and a second time is meant as a cue's times. Unless its arrow is `-->`, the file is refused for bad times at that line. Spaces may stand anywhere between the times, and anything may follow them. `10:00 -> 11:00 works` is speech, since those aren't a cue's times. A note is a block that begins with NOTE, so the header is never one.
 - Any Unicode whitespace divides words. Each Chinese or Japanese character counts as a word. Other scripts without spaces, such as Thai, are only divided at whitespace.
+- A word ends a sentence if it ends in "…", or in any script's full stop, question mark or exclamation mark, whatever quotes or closing brackets follow. Those are the marks that Unicode calls Sentence_Terminal, and a few of Greek, Armenian, Hebrew, Tibetan, Coptic and Medefaidrin. ";" counts after a Greek word, where it's the question mark.
 - Direction marks such as `&lrm;`, and spaces of no width, are written out with their word, but aren't compared or counted. One that touches no word is left out.
 - Other damaged files are read, and not refused. If two files are joined with no empty line, the second "WEBVTT" is a word. Unescaped speech such as `u<v and w>x` names a speaker. If only a line of spaces stands between an empty cue and the next cue's name, that name is the empty cue's speech.
 
@@ -41,7 +42,7 @@ Overlap
 - One word is enough to be overlap, since a cue that grows word by word begins that way. So "very" and then "very good" loses a "very", "tell us" and then "US sales rose" loses "US", and one Chinese character is enough too.
 - Words can be overlap even with someone's new words above them, since a source may give each speaker a fixed line. So "Ann: Yes." and then "Bob: Sure? Ann: Yes." loses the second answer.
 - A cue that begins with the end of the one before, speakers and all, has scrolled, and the rest of it is new. So "Ann: Yes. Bob: Sure?" and then "Bob: Sure? Ann: Yes." keeps both answers. In any other cue, each speaker is matched separately.
-- A match ignores case, how an accent is encoded, whether an apostrophe is curly, double quotes around a word, `¿` or `¡` before it, and sentence punctuation after it. Other marks count, as in `we're`, `-5`, `.5` and `5%`.
+- A match ignores case, how an accent is encoded, whether an apostrophe is curly, double quotes around a word, `¿` or `¡` before it, and sentence punctuation after it. That's a mark that ends a sentence, or one of `,;:，、،`. Other marks count, as in `we're`, `-5`, `.5` and `5%`.
 - If the source rewrites a word within the overlap, the cues don't match, and both versions are kept, unless that's found to be a revision.
 - A one-word match is kept if the word ended a sentence in a longer cue, and comes back written differently: "Did I say no?" "No, I said yes".
 

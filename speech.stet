@@ -99,23 +99,55 @@ fn is_invisible(c: Char) -> Bool {
     | '\u{200b}' | '\u{2060}' | '\u{feff}'
 }
 
-pub fn Word.ends_sentence(self) -> Bool { last_in_quotes(@text) is some(last) and is_stop(last) }
+pub fn Word.ends_sentence(self) -> Bool {
+  last = last_before_closers(@text) else return false
 
-pub fn is_punctuated(text: Str) -> Bool {
-  last_in_quotes(text) is some(last) and is_sentence_punctuation(last)
+  // Greek's question mark is nearly always typed as a semicolon.
+  is_stop(last) or (last == ';' and @text.chars.any(c => unicode.script(c) is :greek))
 }
 
-// The last character that can be seen, before any closing quotes.
-fn last_in_quotes(text: Str) -> Char? {
-  var inside = unicode.split_suffix_where(text, c => is_quote(c) or is_invisible(c)).0
+pub fn is_punctuated(text: Str) -> Bool {
+  last_before_closers(text) is some(last) and is_sentence_punctuation(last)
+}
+
+fn last_before_closers(text: Str) -> Char? {
+  var inside = unicode.split_suffix_where(text, c => is_closer(c) or is_invisible(c)).0
   inside.next_back()
+}
+
+// A closing bracket, or any quotation mark, since one that opens in English may close in German.
+fn is_closer(c: Char) -> Bool {
+  unicode.category(c) is (:close_punctuation | :final_punctuation | :initial_punctuation)
+    or c is ('>' | '＞')
+    or quotation_marks.has(Int(c))
 }
 
 pub fn is_sentence_punctuation(c: Char) -> Bool {
   is_stop(c) or c is (',' | ';' | ':' | '，' | '、' | '،')
 }
 
-fn is_stop(c: Char) -> Bool { c is '.' | '?' | '!' | '…' | '。' | '？' | '！' | '؟' | '।' }
+// A full stop, question mark or exclamation mark of any script. Unicode's list lacks the ellipsis,
+// and marks of Greek, Armenian, Hebrew, Tibetan, Coptic and Medefaidrin.
+fn is_stop(c: Char) -> Bool {
+  if Int(c) < 128 { return c is '.' | '?' | '!' }
+
+  sentence_terminals.has(Int(c))
+    or c is ('…' | '\u{37e}' | '\u{55c}' | '\u{55e}' | '\u{5c3}' | '\u{f0d}' | '\u{f0e}')
+    or c is ('\u{2cfe}' | '\u{16e9a}')
+}
+
+pub const sentence_terminals: Set<Int> = codes_with("Sentence_Terminal")
+const quotation_marks: Set<Int> = codes_with("Quotation_Mark")
+
+fn codes_with(property: Str) -> Set<Int> {
+  ranges = unicode.property_ranges(property) else panic("Unicode has this property")
+  var codes = Set<Int>()
+  for range in ranges.chunks(2) {
+    for code in range[0]..=range[1] { codes.add(code) }
+  }
+
+  codes
+}
 
 pub fn is_quote(c: Char) -> Bool { c is '"' | '“' | '”' | '„' | '«' | '»' | '「' | '」' }
 

@@ -74,11 +74,14 @@ spec fn without_closing(text: [u8]) -> [u8] {
 }
 
 // The claims have their own lists of marks, so that a slip in the code's lists breaks a proof.
+// They share only Unicode's list of the marks that end a sentence.
 spec fn may_open(code: Int) -> Bool { is_double_quote(code) or code is ('¿' | '¡') }
 
 spec fn may_close(code: Int) -> Bool {
   is_double_quote(code)
-    or code is ('.' | '?' | '!' | '…' | '。' | '？' | '！' | '؟' | '।')
+    or code is ('.' | '?' | '!' | '…')
+    or (code > 127 and speech.sentence_terminals.has(code))
+    or code is (0x37e | 0x55c | 0x55e | 0x5c3 | 0xf0d | 0xf0e | 0x2cfe | 0x16e9a)
     or code is (',' | ';' | ':' | '，' | '、' | '،')
 }
 

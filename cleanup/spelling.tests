@@ -54,7 +54,7 @@ test "no character inside a word is ignored, unless it's invisible" (c: Char) {
 }
 
 test "in any script, only punctuation is ignored at the edge of a word" {
-  for code in 0..0x10000 {
+  for code in 0..=0x10ffff {
     c = Char.of(u32(code)) else continue
     if bare_word("{c}a{c}") != "{c}a{c}" {
       expect unicode.category(c).name.ends_with("punctuation")
