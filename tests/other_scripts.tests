@@ -74,3 +74,35 @@ test "a closing bracket or a semicolon doesn't end a sentence by itself" {
   expect transcript(cleaned) == "Ann: (I think We can wait."
   expect cleaned.revisions.map(each => each.withdrawn) == [end]
 }
+
+test "a Chinese full stop after a Latin word ends its sentence" {
+  earlier = "这个方案用Python。{each("OK", "#1")}"
+  expect_turn([earlier, "这个方案用Java也行"], 3, "{earlier} 这个方案用Java也行", dropped: 0)
+}
+
+test "a phrase is written once if Chinese punctuation arrives between Latin words or numbers" {
+  (earlier, later, spaced) = each(
+    ("我们用Java", "我们用Java、Python和Go", "我们用Java Python和Go"),
+    ("我们用Java", "我们用Java、.NET和Go", "我们用Java .NET和Go"),
+    ("今年是2026", "今年是2026。2027年再说", "今年是2026 2027年再说"),
+  )
+  expect_turn([earlier, later], 0, spaced, dropped: 4)
+  expect_turn([earlier, later], 3, later, dropped: 4)
+}
+
+test "a list of Latin words is wrapped at its Chinese commas" {
+  list = "Java、Python、JavaScript、TypeScript、Kotlin、Swift、Rust、Ruby"
+  expect_turn([list], 0, list, dropped: 0)
+  expect clean(from_ann([list])).vtt.lines()[4..]
+    == ["<v Ann>Java、Python、JavaScript、TypeScript、Kotlin、", "Swift、Rust、Ruby</v>"]
+}
+
+test "other marks inside a number or an address don't divide it" {
+  word = each("3.5", "1,000", "example.com", "3．5", "10：30")
+  expect_turn(["是{word}", "是{word}吧"], 0, "是{word}吧", dropped: 2)
+}
+
+test "two numbers don't become one if the mark that divided them isn't written" {
+  expect_turn(["答案是3.", "答案是3。5个人同意"], 0, "答案是3. 5个人同意", dropped: 4)
+  expect_turn(["答案是3，5", "答案是3 5个人同意"], 3, "答案是3 5个人同意", dropped: 5)
+}
