@@ -16,6 +16,29 @@ test "dividing text and joining it changes nothing but the blanks between words"
     == unicode.words(text).filter(run => not visible(run).is_empty()).join(" ")
 }
 
+test "Chinese punctuation ends a word and stays with it, whatever begins the next" {
+  first = "{each("Go", "2", "да", "会")}{each("。", "，", "、", "？", "！", "？！”）")}"
+  for code in 0x21..0x4e10 {
+    c = Char.of(u32(code)) else continue
+    is_own_letter = unicode.is_letter(c) and unicode.grapheme_count("x{c}") == 2
+    if is_own_letter or unicode.is_digit(c) { expect words_of("{first}{c}x")[0].text == first }
+  }
+
+  for next in ["#1", "@Bob", "%d", "-5", "$5", "(x)", "“x”", "・x", "😀"] {
+    expect words_of("{first}{next}")[0].text == first
+  }
+}
+
+test "a dot after Chinese punctuation only stays with it if it begins no word" {
+  expect words_of("Go、.\u{200e}5、.NET。...x").map(word => word.text).join("|")
+    == "Go、|.\u{200e}5、|.NET。...|x"
+  expect words_of("好。.好").map(word => word.text) == ["好。.", "好"]
+}
+
+test "no sign hides the end of a Chinese sentence" {
+  expect words_of("好{each(all_stops())}{each("#", "＠", "・")}1")[0].ends_sentence()
+}
+
 test "only direction marks and spaces of no width are invisible" {
   var codes = List<Text>()
   for code in 0..=0x10ffff {

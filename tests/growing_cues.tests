@@ -19,28 +19,35 @@ table Joint  | text: Str {
 data Redraw { scrolled: Pick, added: Pick, joints: [Joint; 3] }
 
 // Every word is different, so there's only one thing that the cues could mean.
-fn nth_word(i: Int) -> Text {
+fn nth_word(i: Int, is_latin: [Bool; 3]) -> Text {
+  if is_latin[i % 3] { return "w{i}x" }
+
   "{Char.of(u32(0x4e00 + i)) else panic("it's a Chinese character")}"
 }
 
 test "words are only run together if a cue showed them so, and only spaced if one didn't" (
   redraws: List<Redraw>,
+  is_latin: [Bool; 3],
 ) {
   var texts = List<Text>(), first = 0, count = 0
   for redraw in redraws {
     first = max(first, min(first + redraw.scrolled, count - 2))
     count = max(1, count + redraw.added)
-    texts.push(
-      List
-        .filled_by(count - first, i => { "{nth_word(first + i)}{redraw.joints[i % 3].text}" })
-        .join("")
-    )
+    var text = ""
+    for i in first..count {
+      joint = redraw.joints[i % 3].text
+      needs_space = is_latin[i % 3] and is_latin[(i + 1) % 3] and joint.is_ascii()
+      text.add("{nth_word(i, is_latin)}{joint}{if needs_space { " " } else { "" }}")
+    }
+
+    texts.push(text)
   }
 
   cleaned = clean(from_ann(texts), Options { max_revised_words: each(0, 3) })
   written = cleaned.turns.map(turn => turn.text).join("")
+  expect cleaned.revisions.is_empty() and not written.contains("x,w")
   for i in 1..count {
-    (left, right) = (nth_word(i - 1), nth_word(i))
+    (left, right) = (nth_word(i - 1, is_latin), nth_word(i, is_latin))
     expect written.count(left) == 1 and written.count(right) == 1
 
     showing = texts.filter(text => text.contains(left) and text.contains(right))
