@@ -31,6 +31,7 @@ Reading
 - A time may have unpadded fields or a decimal comma. It needs three decimal digits, and hours that fit in 32 bits.
 - Outside a note, a line that begins with a time, dashes of any kind, `>` and a second time is meant as a cue's times. Unless its arrow is `-->`, the file is refused for bad times at that line. Spaces may stand anywhere between the times, and anything may follow them. `10:00 -> 11:00 works` is speech, since those aren't a cue's times. A note is a block that begins with NOTE, so the header is never one.
 - Any Unicode whitespace divides words. Each Chinese or Japanese character counts as a word. Other scripts without spaces, such as Thai, are only divided at whitespace.
+- "。", "，", "、", "？" and "！" end a word in any script, and stay with it, along with any closing marks or sentence punctuation that follow. A sign such as "#" begins the next word, and so does the dot of ".5" or ".NET". "3．5" and "10：30" are one word each.
 - A word ends a sentence if it ends in "…", or in any script's full stop, question mark or exclamation mark, whatever quotes or closing brackets follow. Those are the marks that Unicode calls Sentence_Terminal, and a few of Greek, Armenian, Hebrew, Tibetan, Coptic and Medefaidrin. ";" counts after a Greek word, where it's the question mark.
 - Direction marks such as `&lrm;`, and spaces of no width, are written out with their word, but aren't compared or counted. One that touches no word is left out.
 - Other damaged files are read, and not refused. If two files are joined with no empty line, the second "WEBVTT" is a word. Unescaped speech such as `u<v and w>x` names a speaker. If only a line of spaces stands between an empty cue and the next cue's name, that name is the empty cue's speech.
@@ -51,12 +52,13 @@ Corrections, with `MaxRevisedWords` from 1 to 10
 - The fewest words are taken off the end of what the earlier cue shows of the speaker, up to `MaxRevisedWords`, so that at least two then match as overlap. Those are withdrawn, and the longest match is dropped. If no number works, nothing is withdrawn.
 - A word that ends a sentence, as the earlier cue shows it, is never withdrawn, so no revision reaches back past one.
 - A withdrawn word is in no caption, turn or fast passage, even if several cues showed it, and everything is timed as though none had. The words that replace it are new words of the later cue, and can be withdrawn in their turn.
-- A repeated word is written as the last cue to show it has it, with that cue's case, punctuation and invisible marks. It keeps its place, its time and whether a space comes before it. Lines, cue breaks and reading speed go by what's written.
+- A repeated word is written as the last cue to show it has it, with that cue's case, punctuation and invisible marks. It keeps its place, its time and whether a space comes before it, unless two words would then be written as one. Lines, cue breaks and reading speed go by what's written.
 - Each revision is listed with its speaker, the later cue's start, the withdrawn words as the earlier cue shows them, and the speaker's words after the match as the later cue shows them, which may be none. They're in the order of the later cues, and within one cue in the order that its speakers first appear.
 - `DroppedWords` counts every repeat, even of a word that's withdrawn afterward, and doesn't count the withdrawal.
 - The command prints each revision on a line of standard error, after the fast passages and before the count of backward cues.
 
 Writing
+- Two words that Chinese or Japanese punctuation divided are never written as one. If it isn't written, and they'd run together, they get a space. So "3." and then "3。5" gives "3. 5". With corrections followed, "3，5" and then "3 5" gives "3 5".
 - A cue's new words share its time evenly, at no more than a second each, and the last stays up until the cue ends. That time is cut short when their speaker goes on, even after someone else.
 - A new cue begins at a new speaker, or at a word that starts over two seconds after the last. A full cue is ended at a sentence if one ends in its second half.
 - A word that's longer than a line is kept whole, on a line of its own that's over the limit.

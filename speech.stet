@@ -48,11 +48,16 @@ pub fn split_label(speaker: Speaker, text: Str) -> List<Word> {
   words
 }
 
+// Says whether two words would be read as one, if no space came between them.
+pub fn run_together(first: Str, second: Str) -> Bool { split_unspaced("{first}{second}").size == 1 }
+
 // Chinese and Japanese have no spaces, so each character counts as a word, with its punctuation.
+// That punctuation also ends a word of any other script.
 fn split_unspaced(run: Str) -> List<Str> {
   if run.is_ascii() { return [run] }
 
-  var parts = List<Str>(), start = 0, at = 0, has_unspaced = false, may_break = false
+  var parts = List<Str>(), start = 0, at = 0, last: Char? = none
+  var has_unspaced = false, has_ended = false
   for grapheme in unicode.graphemes(run) {
     (c, _) = grapheme.bytes.decode_char(0) else panic("a grapheme is never empty")
     if is_invisible(c) {
@@ -61,18 +66,45 @@ fn split_unspaced(run: Str) -> List<Str> {
     }
 
     is_unspaced = unicode.script(c) is :han | :hiragana | :katakana
-    if may_break and (has_unspaced or is_unspaced) and not clings_to_last(c) {
+    begins_word = match last {
+      none => false
+      some(mark) if has_ended =>
+        not trails_end(c) or (is_divider(mark) and is_dotted_word(run[at..]))
+      some(before) =>
+        (has_unspaced or is_unspaced) and not (clings_to_next(before) or clings_to_last(c))
+    }
+
+    if begins_word {
       parts.push(run[start..at])
-      (start, has_unspaced) = (at, false)
+      (start, has_unspaced, has_ended) = (at, false, false)
     }
 
     has_unspaced = has_unspaced or is_unspaced
-    may_break = unicode.category(c) is not (:open_punctuation | :initial_punctuation)
+    has_ended = has_ended or is_divider(c) or (has_unspaced and is_stop(c))
+    last = c
     at += grapheme.size
   }
 
   parts.push(run[start..])
   parts
+}
+
+// "．" and "：" aren't among these, since they're also in "3．5" and "10：30".
+fn is_divider(c: Char) -> Bool { c is '。' | '，' | '、' | '？' | '！' }
+
+// A sign such as "#" would hide the mark that ended the word, so it begins the next.
+fn trails_end(c: Char) -> Bool {
+  clings_to_last(c) and (is_closer(c) or is_sentence_punctuation(c))
+}
+
+// The dot of ".5" or ".NET" is no full stop.
+fn is_dotted_word(text: Str) -> Bool {
+  rest = text.strip_prefix(".") else return false
+  rest.chars.first_where(c => not is_invisible(c)) is some('0'..='9' | 'a'..='z' | 'A'..='Z')
+}
+
+fn clings_to_next(c: Char) -> Bool {
+  unicode.category(c) is :open_punctuation | :initial_punctuation
 }
 
 fn clings_to_last(c: Char) -> Bool {

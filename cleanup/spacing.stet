@@ -1,7 +1,7 @@
 // Keeps words apart where the punctuation that divided them isn't written.
 //
 // Chinese and Japanese have no space after a comma. So without its comma, "不，要" (No, we must)
-// would read as "不要" (Don't).
+// would read as "不要" (Don't), and "3，5" as "35".
 
 import /speech { Word }
 import ./timing { TimedWord, untimed }
@@ -18,7 +18,10 @@ pub fn keep_apart(edit words: List<TimedWord>, has_last_spellings: Bool) {
 }
 
 fn needs_space(previous: Word, word: Word, has_last_spellings: Bool) -> Bool {
-  word.follows_punctuation and not has_last_spellings and not speech.is_punctuated(previous.text)
+  if not word.follows_punctuation { return false }
+  if not has_last_spellings and not speech.is_punctuated(previous.text) { return true }
+
+  speech.run_together(previous.text, word.text)
 }
 
 // The same words, with a space wherever one stands in for punctuation.
@@ -27,7 +30,8 @@ pub spec fn spaced(words: [Word], has_last_spellings: Bool) -> [Word] {
   before = words[..words.size - 1]
   gains_space = last.follows_punctuation
     and before.last() is some(previous)
-    and not (has_last_spellings or speech.is_punctuated(previous.text))
+    and (speech.run_together(previous.text, last.text)
+      or not (has_last_spellings or speech.is_punctuated(previous.text)))
   spaced(before, has_last_spellings)
     + [Word { ..last, is_attached: last.is_attached and not gains_space }]
 }
