@@ -1,5 +1,6 @@
 // Whole files with brackets and punctuation in many scripts, and what each has to give.
 
+import unicode
 import /captions { Options }
 import ./blocks { clean, from_ann, transcript }
 
@@ -105,4 +106,25 @@ test "other marks inside a number or an address don't divide it" {
 test "two numbers don't become one if the mark that divided them isn't written" {
   expect_turn(["答案是3.", "答案是3。5个人同意"], 0, "答案是3. 5个人同意", dropped: 4)
   expect_turn(["答案是3，5", "答案是3 5个人同意"], 3, "答案是3 5个人同意", dropped: 5)
+}
+
+test "a Japanese phrase is written once if it goes on with a mark of length or repetition" {
+  (earlier, later, dropped) = each(
+    ("新しいサーバ", "新しいサーバーを使います", 6),
+    ("多くの人", "多くの人々が来た", 4),
+    ("サーバー", "サーバーAPIです", 4),
+    ("すごい〜", "すごい〜〜", 4),
+  )
+  expect_turn([earlier, later], each(0, 3), later, dropped)
+}
+
+test "so is one that grows a character at a time" {
+  sentence = "新しいサーバーのデータをメールで送ります"
+  texts = List.filled_by(20, i => "{unicode.first_graphemes(sentence, i + 1)}")
+  expect_turn(texts, each(0, 3), sentence, dropped: 190)
+}
+
+test "a line may begin with a mark of length" {
+  expect clean(from_ann(["サーバー"]), Options { max_line_length: 3 }).vtt.lines()[4..]
+    == ["<v Ann>サーバ", "ー</v>"]
 }
