@@ -1,8 +1,11 @@
 // Plays a recognizer whose Chinese or Japanese sentence grows, and checks what the reader is given.
 
+import unicode
 import /captions { Options }
+import /speech
 import ./blocks { clean, from_ann }
 import ./meetings { Pick }
+import ./sentence_ends { chars_with }
 
 table Joint  | text: Str {
   touching   | ""
@@ -54,5 +57,39 @@ test "words are only run together if a cue showed them so, and only spaced if on
     touching = showing.count(text => text.contains("{left}{right}"))
     if written.contains("{left}{right}") { expect touching > 0 }
     if written.contains("{left} {right}") { expect touching < showing.size }
+  }
+}
+
+// Shows the characters one more at a time. At 0, each run of punctuation comes too late.
+fn expect_written_once(characters: [Text], max_revised_words: Int) {
+  texts = List.filled_by(characters.size, i => characters[..i + 1].join(""))
+  cleaned = clean(from_ann(texts), Options { max_revised_words })
+  sentence = characters.join("")
+  phrases = unicode.split_where(sentence, c => "。，、？！".chars.any(mark => mark == c))
+  expected = if max_revised_words == 0 {
+    phrases.filter(phrase => not phrase.is_empty()).join(" ")
+  } else {
+    sentence
+  }
+
+  expect cleaned.turns.map(turn => turn.text) == [expected] and cleaned.revisions.is_empty()
+}
+
+const alphabet: List<Text> = [
+  "人", "の", "サ", "ッ", "ー", "々", "ゝ", "ｰ", "ﾊﾞ", "。", "，", "、", "？", "！",
+]
+
+type Character = Int where 0 <= it < 14
+
+test "a sentence that grows a character at a time is written once" (rest: List<Character>) {
+  expect_written_once([alphabet[0]] + rest.map(at => alphabet[at]), each(0, 3))
+}
+
+// Unicode lists the letters and marks that these scripts use, even those that they share.
+test "no Chinese or Japanese letter or ditto mark changes the word before it as it arrives" {
+  used = ["scx=Han", "scx=Hiragana", "scx=Katakana"].flat_map(chars_with)
+  letters = used.filter(c => unicode.is_letter(c) and unicode.grapheme_count("人{c}") == 2)
+  for c in letters + ['\u{3003}'] {
+    expect speech.split_words(Frozen.of(""), "A{c}{c}A").size == 4
   }
 }

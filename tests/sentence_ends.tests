@@ -4,7 +4,7 @@ import unicode
 import /captions { Options }
 import ./blocks { clean, from_ann, transcript }
 
-fn chars_with(property: Str) -> List<Char> {
+pub fn chars_with(property: Str) -> List<Char> {
   ranges = unicode.property_ranges(property) else panic("Unicode has no {property}")
   var chars = List<Char>()
   for range in ranges.chunks(2) {
