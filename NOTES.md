@@ -18,6 +18,7 @@
 11. The same spoken words are written, in the same order and under the same speakers, with `ShowNames` on or off.
 12. With `ShowNames` off, there are no labels, and they have no say in any answer.
 13. Words in brackets that aren't a tag are kept, under the person who said them.
+14. A Chinese or Japanese sentence whose cues grow a character at a time is written once, with no revision, if it has no punctuation but "。", "，", "、", "？" and "！". Any Latin word or number in it has to arrive whole, because of rules 1 and 9.
 
 ## Other rules
 Reading
@@ -30,7 +31,7 @@ Reading
 - Escapes are read as in HTML, so an unescaped `&copy=2` in a link becomes `©=2`. A ruby reading is kept as words after its text.
 - A time may have unpadded fields or a decimal comma. It needs three decimal digits, and hours that fit in 32 bits.
 - Outside a note, a line that begins with a time, dashes of any kind, `>` and a second time is meant as a cue's times. Unless its arrow is `-->`, the file is refused for bad times at that line. Spaces may stand anywhere between the times, and anything may follow them. `10:00 -> 11:00 works` is speech, since those aren't a cue's times. A note is a block that begins with NOTE, so the header is never one.
-- Any Unicode whitespace divides words. Each Chinese or Japanese character counts as a word. Other scripts without spaces, such as Thai, are only divided at whitespace.
+- Any Unicode whitespace divides words. Each Chinese or Japanese character counts as a word, with any voicing mark. So does each Japanese mark of length or repetition, such as "ー", "々" or "〃", and a "〜" after any of those, so a line may begin with one. Other scripts without spaces, such as Thai, are only divided at whitespace.
 - "。", "，", "、", "？" and "！" end a word in any script, and stay with it, along with any closing marks or sentence punctuation that follow. A sign such as "#" begins the next word, and so does the dot of ".5" or ".NET". "3．5" and "10：30" are one word each.
 - A word ends a sentence if it ends in "…", or in any script's full stop, question mark or exclamation mark, whatever quotes or closing brackets follow. Those are the marks that Unicode calls Sentence_Terminal, and a few of Greek, Armenian, Hebrew, Tibetan, Coptic and Medefaidrin. ";" counts after a Greek word, where it's the question mark.
 - Direction marks such as `&lrm;`, and spaces of no width, are written out with their word, but aren't compared or counted. One that touches no word is left out.

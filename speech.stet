@@ -65,7 +65,7 @@ fn split_unspaced(run: Str) -> List<Str> {
       continue
     }
 
-    is_unspaced = unicode.script(c) is :han | :hiragana | :katakana
+    is_unspaced = is_own_word(c) or (has_unspaced and is_wave(c))
     begins_word = match last {
       none => false
       some(mark) if has_ended =>
@@ -89,6 +89,15 @@ fn split_unspaced(run: Str) -> List<Str> {
   parts
 }
 
+// Unicode gives no one script to "ー", to some marks of repetition, or to "〆" and "〼".
+fn is_own_word(c: Char) -> Bool {
+  unicode.script(c) is (:han | :hiragana | :katakana)
+    or c is ('ー' | 'ｰ' | '\u{3003}' | '〱'..='〵' | '〆' | '〼')
+}
+
+// After a Japanese character, this is a mark of length. In "10〜20", it's part of a word.
+fn is_wave(c: Char) -> Bool { c is '〜' | '～' | '〰' }
+
 // "．" and "：" aren't among these, since they're also in "3．5" and "10：30".
 fn is_divider(c: Char) -> Bool { c is '。' | '，' | '、' | '？' | '！' }
 
@@ -108,8 +117,9 @@ fn clings_to_next(c: Char) -> Bool {
 }
 
 fn clings_to_last(c: Char) -> Bool {
-  unicode.category(c) is :close_punctuation | :final_punctuation | :other_punctuation
-    | :modifier_letter
+  unicode.category(c) is (:close_punctuation | :final_punctuation | :other_punctuation
+      | :modifier_letter)
+    and not is_own_word(c)
 }
 
 // What a person sees of a word. The rest is written out with it, but isn't compared or counted.

@@ -5,7 +5,8 @@ fn words_of(text: Str) -> List<Word> { split_words(Frozen.of(""), text) }
 expect words_of("はい、Go言語 well-known 안녕").map(word => word.text).join("|")
   == "は|い、|Go|言|語|well-known|안녕"
 
-expect words_of("「データ」は-5度").map(word => word.text).join("|") == "「デー|タ」|は|-5|度"
+expect words_of("「データ」は-5度").map(word => word.text).join("|") == "「デ|ー|タ」|は|-5|度"
+expect words_of("10〜20ね〜〜").map(word => word.text).join("|") == "10〜20|ね|〜|〜"
 
 test "dividing text and joining it changes nothing but the blanks between words" (
   a: Text,
