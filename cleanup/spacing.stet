@@ -26,6 +26,10 @@ fn needs_space(previous: Word, word: Word, has_last_spellings: Bool) -> Bool {
 
 // The same words, with a space wherever one stands in for punctuation.
 pub spec fn spaced(words: [Word], has_last_spellings: Bool) -> [Word] {
+  // Nothing changes what a word says, or who said it.
+  claim result.map(word => (word.speaker, word.text))
+    == words.map(word => (word.speaker, word.text))
+
   last = words.last() else return []
   before = words[..words.size - 1]
   gains_space = last.follows_punctuation

@@ -37,7 +37,11 @@ fn trim_closing(text: Str) -> Str {
   unicode.split_suffix_where(text, is_closing_mark).0
 }
 
-fn is_closing_mark(c: Char) -> Bool { speech.is_quote(c) or speech.is_sentence_punctuation(c) }
+fn is_closing_mark(c: Char) -> Bool {
+  claim result == may_close(Int(c))
+
+  speech.is_quote(c) or speech.is_sentence_punctuation(c)
+}
 
 spec fn has_meaning(byte: u8) -> Bool {
   byte is 'a'..='z' | 'A'..='Z' | '0'..='9' | '\'' | '-' | '+' | '%' | '$' | '#'
