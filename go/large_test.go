@@ -117,6 +117,37 @@ func TestEightHoursOfLabels(t *testing.T) {
 	}
 }
 
+// Each character has a cue of its own, so every mark comes too late for the word before it.
+func TestEightHoursOfJapanese(t *testing.T) {
+	const turnCount, characterMs = 4000, 300
+	const sentence = "はい、人々はサーバーのデータをメールで送ります。"
+	characters := []rune(sentence)
+
+	var file strings.Builder
+	file.WriteString("WEBVTT\n")
+	for turn := range turnCount {
+		for i := range characters {
+			start := (turn*len(characters) + i) * characterMs
+			fmt.Fprintf(&file, "\n%s --> %s\n<v Speaker %d>%s\n", stamp(start), stamp(start+characterMs),
+				turn%5, string(characters[:i+1]))
+		}
+	}
+
+	for revised, want := range map[int]string{0: "はい 人々はサーバーのデータをメールで送ります", 3: sentence} {
+		options := DefaultOptions()
+		options.MaxRevisedWords = revised
+		got := mustClean(t, file.String(), options)
+		if len(got.Turns) != turnCount || len(got.Revisions) != 0 {
+			t.Fatalf("got %d turns and %d revisions", len(got.Turns), len(got.Revisions))
+		}
+		for _, turn := range got.Turns {
+			if turn.Text != want {
+				t.Fatalf("got %q, want %q", turn.Text, want)
+			}
+		}
+	}
+}
+
 // Each of these would take minutes if some step were quadratic.
 func TestHugeCues(t *testing.T) {
 	const n = 200_000
@@ -137,6 +168,9 @@ func TestHugeCues(t *testing.T) {
 		"unclosed":   {strings.Repeat("<b ", n) + "<x>", "end", 0},
 		"ampersands": {strings.Repeat("&a", n), "end", 0},
 		"lines":      {strings.Repeat("a\n", n), "a", 1},
+		"not tags":   {strings.Repeat("<vé<v", n) + "<x>", "end", 0},
+		"list":       {strings.Repeat("Go、", n), strings.Repeat("Go、", n) + "C", n},
+		"closers":    {"好" + strings.Repeat("。.\u200e）", n) + "好", "好", 1},
 	} {
 		t.Run(name, func(t *testing.T) {
 			file := "WEBVTT\n\n00:00.000 --> 00:01.000\n" + test.first + "\n\n00:01.000 --> 00:02.000\n" + test.second
