@@ -1,8 +1,9 @@
 # Notes
 
 ## Open questions
-- **Does a label count toward reading speed?** We say yes, since it's on the cue's lines and has to be read (rule 6). So a one-second "Not yet." can be too fast under a long name.
-- **May a label have a cue to itself?** We say yes, when the line limits leave no room for a word beside it. The name has to be whole and the limits have to hold (rule 5), so the words wait for the next cue.
+- **Should a Latin word or a number be able to grow a letter at a time in Chinese or Japanese?** We say no, so "我们用Ja" and then "我们用Java" is written twice at 0, and is a revision above it. Replacing "Ja" would break rules 1 and 9, which we put above rule 14.
+- **With corrections followed, should a Chinese word gain the space that a later cue puts before it?** We say no, since a repeated word keeps its spacing. But then "不，要" and "不 要发布" give "不要发布", which reverses the sentence.
+- **Does a stop inside a word end a sentence, for rule 8?** We say no, as with "example.com". So "ship.OK", "Python．OK", "Python｡OK" and Urdu's "ہے۔یہ" are one word each, and can be withdrawn. Only "。", "？" and "！" need no space between such words.
 
 ## Rules that must always hold
 1. A word is dropped only when it repeats the end of the same speaker's adjoining cue, once any withdrawn words are taken off that end.

@@ -96,7 +96,8 @@ An eight-hour meeting with a revision in every other cue takes about half as lon
 - With `MaxRevisedWords` at 0, punctuation that comes late is lost. Between the repeated words and the new ones, a space stands in its place, so "不" and then "不，要发布。" gives "不 要发布。". Further back, among the repeated words, nothing does, and **that can change the meaning in Chinese or Japanese**. "不要" and then "不，要发布。" (No, we must release) gives "不要发布。" (Don't release). Set it above 0 if your source adds punctuation that way.
 - With `MaxRevisedWords` above 0, a real phrase can be withdrawn. An unpunctuated "we can ship" and then "we can wait" is taken for a revision. In Chinese or Japanese, two characters are enough to match.
 - A correction that leaves fewer than two words to match, or changes a finished sentence, still shows both versions. So does one that reaches back more than `MaxRevisedWords`, or whose cue has scrolled or happens to begin with the word that the last one ended on.
-- The last spelling wins even if it's worse. If a source puts a capital on each cue's first word, those capitals end up in the middle of sentences.
+- The last spelling wins even if it's worse. If a source puts a capital on each cue's first word, those capitals end up in the middle of sentences. If it swaps a comma between Chinese characters for a space, neither is written.
+- A phrase is written twice, or listed as revised, if its last word grows a letter at a time, as in "我们用Ja" and then "我们用Java". So is one that gains "；", "：", "؛" or a French "?" with its space. A Turkish phrase is written twice if an "i" or "ı" becomes a capital.
 - All words keep one order, so an interruption of a long cue waits. In a 30-second cue, it can be shown 25 seconds after it was said.
 - A word that's longer than a line is kept whole, so its line is over the limit.
 - A file that's damaged in other ways than those above may be misread, and not refused. If two files are joined with no empty line, the second "WEBVTT" is a word.
@@ -104,13 +105,14 @@ An eight-hour meeting with a revision in every other cue takes about half as lon
 [NOTES.md](NOTES.md) has the exact rules, and the open questions.
 
 ## What's proved
-These are proved of `clean`, the function that Go calls, for any file and any valid options, whenever it returns. They're about the words and speakers that were found in the file. Finding those, and writing the new cues out as WebVTT, is only tested. So is which words end a sentence, which several rules depend on.
+These are proved of `clean`, the function that Go calls, for any file and any valid options, whenever it returns. They're about the words and speakers that were found in the file. Finding those, and writing the new cues out as WebVTT, is only tested. So is which words end a sentence or have punctuation after them, which several rules depend on.
 - A word is dropped only if it's among a speaker's first words in a cue, and those match the end of that speaker's latest cue, once any withdrawn words are off. The two cues have to adjoin: the gap is within `MaxGap`, and within 100 ms if somebody else's cue came in between.
 - The longest such match is always dropped, with two exceptions. A cue that begins with the end of the one before, speakers and all, has scrolled, so the rest of it is new and is kept. And a single word is kept if it ended a sentence in a longer cue and comes back written differently.
-- Matching ignores only invisible marks, the shape of an apostrophe, case, how an accent is encoded, and certain quotes and punctuation around a word. [cleanup/spelling.stet](cleanup/spelling.stet) lists those, and any other mark stops a match. Case and accents are handled by Stet's Unicode library, and it's only tested that this ignores nothing more.
+- Matching ignores only invisible marks, the shape of an apostrophe, case, how an accent is encoded, and certain quotes and punctuation around a word. [cleanup/spelling.stet](cleanup/spelling.stet) lists those, with Unicode's list of the marks that end a sentence, and any other mark stops a match. Case and accents are handled by Stet's Unicode library, and it's only tested that this ignores nothing more.
 - A cue with no words has no say in which words are dropped.
 - Words are withdrawn exactly when a speaker's cue adjoins their latest, hasn't scrolled, and repeats none of it, but would repeat at least two words if those were gone. They're the fewest that will do, from the end of that latest cue, at most `MaxRevisedWords`, and none was found to end a sentence.
 - All remaining words appear once, in order, under their original speaker. For each speaker, the words that are written, dropped and withdrawn add up to the words in their cues.
+- A word that its cue attached to punctuation gains a space in just two cases, apart from following a label: if `MaxRevisedWords` is 0 and the word that's written before it has no punctuation, or if the two would be read as one. Whether they would is only tested.
 - With `ShowNames` off, the captions have those words and nothing else. With it on, they have the same words, and a label before each turn but an unnamed first one. Each label is in a cue of the person whose words follow it. That a label shows their name, and isn't blank or someone else's, is only tested.
 - With `MaxRevisedWords` at 0, nothing is withdrawn and each word keeps its first spelling. Above 0 it has its last, which always matches the first.
 - `Revisions` has each speaker's revisions in order, under their name, with the later cue's start and both texts as the source showed them, and nothing else. The order between different speakers' revisions is only tested.
@@ -126,6 +128,9 @@ One part of the format is proved too: a time of under 2^32 hours reads back as i
 
 ## What's only tested
 - The rest of reading and writing WebVTT: which files are refused, that no word is skipped, the order of the cues, dividing text into words, and finding each word's speaker. Generated names and words are written and read back.
+- That words in brackets are kept, under their speaker, whatever character follows a tag's name.
+- That each script's full stop, question mark and exclamation mark acts as "." does, behind any closing quote or bracket. They're compared with Unicode's lists.
+- That a Chinese or Japanese sentence which grows a character at a time is written once, and that two words aren't run together where every cue had punctuation between them.
 - Which characters are invisible marks, such as `&lrm;`, and that they change nothing that can be seen.
 - That a cue with no words changes nothing else, apart from `BackwardCues`.
 - The written file as a whole. Generated meetings vary the spellings, the speakers, the order of cues and every option but `MaxMemory`. The written words, the labels and the revisions are compared with a plain model, and the turns and fast passages with the written cues.

@@ -145,7 +145,8 @@ spec fn keep_the_rules(captions: [Caption], cues: [Cue], options: Options) -> Bo
     }
 }
 
-// The captions have these words, their turns' labels if those are wanted, and nothing else.
+// The captions have these words, kept apart, and their turns' labels if those are wanted. They have
+// nothing else.
 spec fn shows_just(captions: [Caption], said: [Word], options: Options) -> Bool {
   shown = layout.shown_words(captions)
   spaced = spacing.spaced(said, options.max_revised_words > 0)
