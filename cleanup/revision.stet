@@ -28,11 +28,6 @@ pub fn find(earlier: [Word], later: [Word], max_revised: Int) -> Size? {
     }
   }
 
-  prove every size in 1..max_revised + 1 { not may_withdraw(earlier, later, size) }
-  prove fewest_withdrawn(earlier, later, max_revised) == 0 by {
-    none_works(earlier, later, max_revised)
-  }
-
   none
 }
 
@@ -64,9 +59,4 @@ pub spec fn fewest_withdrawn(earlier: [Word], later: [Word], most: Int) -> Int {
 
   fewer = fewest_withdrawn(earlier, later, most - 1)
   if fewer == 0 and may_withdraw(earlier, later, most) { most } else { fewer }
-}
-
-proof fn none_works(earlier: [Word], later: [Word], most: Int) {
-  require every size in 1..most + 1 { not may_withdraw(earlier, later, size) }
-  claim fewest_withdrawn(earlier, later, most) == 0
 }

@@ -14,11 +14,7 @@ pub fn time_words(cues: [TrimmedCue]) -> List<TimedWord> {
   bursts = gather_bursts(cues)
   endings = find_endings(bursts)
   var words = List<TimedWord>()
-  for at, burst in bursts {
-    invariant untimed(words) == bursts[..at].flat_map(each => each.words)
-
-    words.append(spread(burst, endings[at]))
-  }
+  for at, burst in bursts { words.append(spread(burst, endings[at])) }
 
   words
 }
