@@ -1,10 +1,5 @@
 # Notes
 
-## Open questions
-- **Should a Latin word or a number be able to grow a letter at a time in Chinese or Japanese?** We say no, so "我们用Ja" and then "我们用Java" is written twice at 0, and is a revision above it. Replacing "Ja" would break rules 1 and 9, which we put above rule 14.
-- **With corrections followed, should a Chinese word gain the space that a later cue puts before it?** We say no, since a repeated word keeps its spacing. But then "不，要" and "不 要发布" give "不要发布", which reverses the sentence.
-- **Does a stop inside a word end a sentence, for rule 8?** We say no, as with "example.com". So "ship.OK", "Python．OK", "Python｡OK" and Urdu's "ہے۔یہ" are one word each, and can be withdrawn. Only "。", "？" and "！" need no space between such words.
-
 ## Rules that must always hold
 1. A word is dropped only when it repeats the end of the same speaker's adjoining cue, once any withdrawn words are taken off that end.
 2. Each word of each cue is written, or dropped as a repeat, or listed as withdrawn under its own speaker, and only one of these. Written words keep their order.

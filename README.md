@@ -89,20 +89,61 @@ revised: [0:00:02] Ann: "shift" became "ship on Friday"
 An eight-hour meeting with a revision in every other cue takes about half as long again as one with none.
 
 ## Limits
-- Only a voice tag names a speaker. "Ann: hello" in a cue's text is speech, and a cue with no tag is unnamed, whoever spoke before it. Either can keep the overlap from being found. With `ShowNames`, `<v Ann>Ann: hello` is shown as "Ann: Ann: hello".
-- A label that leaves no room for a word gets a cue to itself, or several, and the words wait for up to a second for each. If such a cue is too fast, its passage may have no text.
-- A word that was really said twice can be lost, since one word is enough to be overlap. "tell us" and then "US sales rose" loses "US".
-- So can words with someone's new words above them. "Ann: Yes." and then "Bob: Sure? Ann: Yes." loses the second answer.
-- With `MaxRevisedWords` at 0, punctuation that comes late is lost. Between the repeated words and the new ones, a space stands in its place, so "不" and then "不，要发布。" gives "不 要发布。". Further back, among the repeated words, nothing does, and **that can change the meaning in Chinese or Japanese**. "不要" and then "不，要发布。" (No, we must release) gives "不要发布。" (Don't release). Set it above 0 if your source adds punctuation that way.
-- With `MaxRevisedWords` above 0, a real phrase can be withdrawn. An unpunctuated "we can ship" and then "we can wait" is taken for a revision. In Chinese or Japanese, two characters are enough to match.
-- A correction that leaves fewer than two words to match, or changes a finished sentence, still shows both versions. So does one that reaches back more than `MaxRevisedWords`, or whose cue has scrolled or happens to begin with the word that the last one ended on.
-- The last spelling wins even if it's worse. If a source puts a capital on each cue's first word, those capitals end up in the middle of sentences. If it swaps a comma between Chinese characters for a space, neither is written.
-- A phrase is written twice, or listed as revised, if its last word grows a letter at a time, as in "我们用Ja" and then "我们用Java". So is one that gains "；", "：", "؛" or a French "?" with its space. A Turkish phrase is written twice if an "i" or "ı" becomes a capital.
-- All words keep one order, so an interruption of a long cue waits. In a 30-second cue, it can be shown 25 seconds after it was said.
-- A word that's longer than a line is kept whole, so its line is over the limit.
-- A file that's damaged in other ways than those above may be misread, and not refused. If two files are joined with no empty line, the second "WEBVTT" is a word.
+The worst come first. Where two texts are given, they're one speaker's adjoining cues.
 
-[NOTES.md](NOTES.md) has the exact rules, and the open questions.
+### Words are lost, or their meaning changes
+Nothing warns the reader of these.
+- **When corrections are followed, a comma that's swapped for a space can reverse a Chinese sentence.** Neither of them is written, so "不，要" (No, we must) and then "不 要发布" gives "不要发布" (Don't release).
+- **When they aren't followed, a comma that comes late can reverse one too.** Late punctuation is lost, so "can we ship" and then "can we ship? Not yet" gives "can we ship Not yet". Between the repeated words and the new ones, a space stands in its place, so "不" and then "不，要发布。" gives "不 要发布。". Further back, nothing does, so "不要" and then "不，要发布。" (No, we must release) gives "不要发布。" (Don't release). Set `MaxRevisedWords` above 0 if your Chinese or Japanese source adds punctuation that way.
+- A word that was really said twice can be lost, since one word, or one Chinese character, is enough to be overlap. "tell us" and then "US sales rose" loses "US".
+- Words that are said again can be lost even if someone else's new words stand above them, since a source may give each speaker a fixed line. Ann's "Yes.", and then a cue with Bob's "Sure?" and Ann's "Yes.", loses her second answer.
+- Speech that looks like a voice tag is read as one, unless it's escaped. `mail <v.patel@example.com> today` loses the address, and "today" becomes unnamed. `if u<v and w>x stop` gives "x stop" to a speaker named "and w".
+- Escapes are read as in HTML, so an unescaped `&copy=2` in a link becomes `©=2`.
+- A damaged file may be misread, and not refused. A cue loses its last line if a line of spaces stands above that line and the next cue's times are right below it. A first cue that's right under "WEBVTT" is lost if both its arrow and a time are mistyped. If two files are joined with no empty line, the second "WEBVTT" becomes a word.
+
+### Real words are withdrawn
+These only happen when corrections are followed, and the words are then listed in `Revisions`.
+- A real phrase can look like a correction. An unpunctuated "we can ship" and then "we can wait" leaves only the second. In Chinese or Japanese, two characters are enough to match.
+- A full stop inside a word doesn't end a sentence, since it may be the one in "example.com". So "ship.OK", "Python．OK", "Python｡OK" and Urdu's "ہے۔یہ" are one word each, and can be withdrawn. Between such words, only "。", "？" and "！" end a sentence without a space.
+
+### It's unclear who is speaking
+- Only a voice tag names a speaker. "Ann: hello" in a cue's text is speech, and text outside a voice tag is unnamed, whoever spoke before it. With `ShowNames`, `<v Ann>Ann: hello` is shown as "Ann: Ann: hello".
+- Names have to match exactly, apart from whitespace. So two encodings of "José" are two speakers, and so are a name with a direction mark and the same name without it.
+- With `ShowNames`, an interruption's label can appear along with someone else's unlabelled cue. If Bob interrupts a turn of Ann's that fills two cues, her second can start in the same millisecond as "Bob: No, that's wrong.", and a reader could take it for his.
+
+### A phrase is shown twice
+A phrase is doubled whenever its overlap isn't found. The way that the source arranges its cues can cause that:
+- The source has a cue for each row of the screen. Only a speaker's latest cue is matched.
+- Somebody else's cue comes between two of a speaker's, and those are over 100 ms apart.
+- The source moves a speaker's line below someone else's, which is taken for scrolling.
+- The speaker's name is in the text, or is missing or written differently in one of the cues.
+- The recognizer corrects a word, and corrections aren't followed. Even if they are, both versions are shown if the correction leaves fewer than two words to match, changes a finished sentence or reaches back more than `MaxRevisedWords`, or if its cue has scrolled or happens to begin with the word that the last one ended on.
+
+So can the way that the words are written. Following corrections turns some of these into one phrase and a false revision.
+- The later cue has a leading ellipsis, as in "we can ship..." and then "...can ship now".
+- A word gains a dash with no spaces, as in "we can ship" and then "we can ship—unless".
+- Thai, or another script that has no spaces and isn't Chinese or Japanese, grows without a space.
+- A Latin word or a number grows a letter at a time, even in Chinese or Japanese, as in "我们用Ja" and then "我们用Java".
+- A Chinese cue ends at an opening bracket, as in "我们用（" and then "我们用（新的）".
+- A word gains a closing bracket such as "）", or "；", "：" or "؛", as in "（我们先做测试" and then "（我们先做测试）然后".
+- French punctuation arrives among the repeated words with its space, as in "on peut livrer demain" and then "On peut livrer ? Demain matin", or is taken away again.
+- A Turkish "i" or "ı" becomes a capital, as in "iyi günler" and then "İyi günler herkese".
+
+### Words come late, or go by too fast
+- All words keep one order, so an interruption of a long cue waits. In a 30-second cue, it can be shown 25 seconds after it was said.
+- Words that the source keeps on screen above someone else's new words aren't given that time. They may be shown for only as long as their first cue, and are then listed if that's too fast.
+- A label that leaves no room for a word gets a cue to itself, or several, and the words wait for up to a second for each. If such a cue is too fast, its passage may have no text.
+
+### The text is harder to read
+- A no-break space becomes a plain one, and a line or a cue may break there. So "250 000 euros" can be split after "250", and a French "?" can get a line to itself.
+- A word that's longer than a line is kept whole, so its line is over the limit. Thai text with no spaces counts as one word.
+- When corrections are followed, the last spelling wins even if it's worse. If a source puts a capital on each cue's first word, those capitals end up in the middle of sentences.
+
+### The reader gets no captions
+- One unreadable time gets the whole file refused, even if it only has a short fraction, as in `0:0:0.0`.
+- `go mod vendor` breaks a service's build, since it doesn't copy the library's C files in go/lib. Leave the service unvendored, or build it with `-mod=mod`.
+
+[NOTES.md](NOTES.md) has the rules that must always hold, and the finer points.
 
 ## What's proved
 These are proved of `clean`, the function that Go calls, for any file and any valid options, whenever it returns. They're about the words and speakers that were found in the file. Finding those, and writing the new cues out as WebVTT, is only tested. So is which words end a sentence or have punctuation after them, which several rules depend on.
