@@ -134,7 +134,7 @@ fn reach_of(options: Options) -> Reach {
 // The rules pass over a cue with no words, as if it weren't in the file.
 spec fn spoken(cues: [Cue]) -> [Cue] { cues.filter(cue => cue.words.size > 0) }
 
-// Rules 1 to 5 and 10 to 12 of NOTES.md, under the caller's options.
+// Rules 1 to 5, 8 and 9 of NOTES.md, under the caller's options.
 spec fn keep_the_rules(captions: [Caption], cues: [Cue], options: Options) -> Bool {
   shows_just(captions, corrections.written_words(cues, reach_of(options)), options)
     and schedule.is_playable(captions)
