@@ -1,4 +1,4 @@
-import ./tests/sentence_ends { all_stops }
+import ./tests/helpers/unicode_lists { all_stops }
 
 fn words_of(text: Str) -> List<Word> { split_words(Frozen.of(""), text) }
 

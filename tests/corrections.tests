@@ -1,21 +1,16 @@
 // Whole files in which the recognizer changes its mind, and what each has to give.
 
 import /captions { Cleaned, Options }
-import ./blocks { Block, clean, transcript, written }
+import ./helpers/blocks { Block, clean, from_ann, transcript, written }
 
 const following = Options { max_revised_words: 3 }
-
-// Two cues of Ann's, of two seconds each.
-fn ann(earlier: Str, later: Str) -> List<Block> {
-  [(0, 2000, "<v Ann>{earlier}"), (2000, 4000, "<v Ann>{later}")]
-}
 
 fn listed(cleaned: Cleaned) -> List<(Text, Int, Text, Text)> {
   cleaned.revisions.map(each => (each.speaker, each.start_ms, each.withdrawn, each.replacement))
 }
 
 test "a revised word gives way to its correction" {
-  cleaned = clean(ann("we should shift", "we should ship on Friday"), following)
+  cleaned = clean(from_ann(["we should shift", "we should ship on Friday"]), following)
   expect written(cleaned) == [(0, 4000, "<v Ann>we should ship on Friday")]
   expect cleaned.dropped_words == 2
   expect listed(cleaned) == [("Ann", 2000, "shift", "ship on Friday")]
@@ -58,31 +53,31 @@ test "a finished sentence, or a match of one word, is no revision" {
     ("We can ship. So", "We can wait."),
     ("we shoot", "we should go"),
   )
-  cleaned = clean(ann(earlier, later), following)
+  cleaned = clean(from_ann([earlier, later]), following)
   expect transcript(cleaned) == "Ann: {earlier} {later}"
   expect cleaned.dropped_words == 0
   expect cleaned.revisions.is_empty()
 }
 
 test "whether a word ends a sentence goes by the earlier cue, and no older one" {
-  blocks = ann("we can ship.", "we can ship") + [(4000, 5000, "<v Ann>we can wait")]
+  blocks = from_ann(["we can ship.", "we can ship"]) + [(4000, 5000, "<v Ann>we can wait")]
   expect transcript(clean(blocks, following)) == "Ann: we can wait"
 }
 
 test "one word of overlap rules out a revision" {
-  cleaned = clean(ann("the cat and the", "the cat and a dog"), following)
+  cleaned = clean(from_ann(["the cat and the", "the cat and a dog"]), following)
   expect transcript(cleaned) == "Ann: the cat and the cat and a dog"
 }
 
 test "the fewest words are withdrawn" {
-  cleaned = clean(ann("go on go on uh", "go on please"), following)
+  cleaned = clean(from_ann(["go on go on uh", "go on please"]), following)
   expect transcript(cleaned) == "Ann: go on go on please"
   expect cleaned.dropped_words == 2
   expect listed(cleaned) == [("Ann", 2000, "uh", "please")]
 }
 
 test "a word may be withdrawn with nothing in its place" {
-  cleaned = clean(ann("we should um", "we should"), following)
+  cleaned = clean(from_ann(["we should um", "we should"]), following)
   expect written(cleaned) == [(0, 4000, "<v Ann>we should")]
   expect cleaned.dropped_words == 2
   expect listed(cleaned) == [("Ann", 2000, "um", "")]
@@ -142,7 +137,7 @@ test "one cue's revisions are listed in the order that its speakers first appear
 }
 
 test "a revision quotes its own two cues, however others spell the words" {
-  blocks = ann("we should shift", "we should SHIFT,")
+  blocks = from_ann(["we should shift", "we should SHIFT,"])
     + [(4000, 5000, "<v Ann>we should ship"), (5000, 6000, "<v Ann>should Ship!")]
   cleaned = clean(blocks, following)
   expect transcript(cleaned) == "Ann: we should Ship!"
@@ -150,7 +145,7 @@ test "a revision quotes its own two cues, however others spell the words" {
 }
 
 test "punctuation that arrives late is written, but only if corrections are followed" {
-  blocks = ann("can we ship", "Can we ship? Not yet.")
+  blocks = from_ann(["can we ship", "Can we ship? Not yet."])
   cleaned = clean(blocks, following)
   expect written(cleaned) == [(0, 4000, "<v Ann>Can we ship? Not yet.")]
   expect cleaned.dropped_words == 3
@@ -159,7 +154,7 @@ test "punctuation that arrives late is written, but only if corrections are foll
 }
 
 test "lines and reading speed go by the last spelling" {
-  blocks = ann("can we ship", "Can we ship? Not yet.")
+  blocks = from_ann(["can we ship", "Can we ship? Not yet."])
   expect written(clean(blocks, Options { ..following, max_line_length: 11, max_lines: 1 }))[0].2
     == "<v Ann>Can we"
 
@@ -169,7 +164,7 @@ test "lines and reading speed go by the last spelling" {
 }
 
 test "a spelling reaches back through every cue that repeated the word" {
-  blocks = ann("so can we", "Can we, ship") + [(4000, 5000, "<v Ann>WE ship?")]
+  blocks = from_ann(["so can we", "Can we, ship"]) + [(4000, 5000, "<v Ann>WE ship?")]
   expect transcript(clean(blocks, following)) == "Ann: so Can WE ship?"
 }
 
@@ -184,7 +179,7 @@ test "a respelled word keeps its place and its time" {
 }
 
 test "a respelled word keeps its spacing" {
-  expect transcript(clean(ann("今日の会議", "会議、始めます"), following))
+  expect transcript(clean(from_ann(["今日の会議", "会議、始めます"]), following))
     == "Ann: 今日の会議、始めます"
-  expect transcript(clean(ann("你好 我们", "你好，我们"), following)) == "Ann: 你好， 我们"
+  expect transcript(clean(from_ann(["你好 我们", "你好，我们"]), following)) == "Ann: 你好， 我们"
 }

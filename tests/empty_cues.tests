@@ -1,7 +1,7 @@
 // Checks that a cue with no words changes nothing, apart from the count of backward cues.
 
 import /captions { Cleaned, Options }
-import ./meetings { Meeting, Tick, file_of, stamp }
+import ./helpers/meetings { Meeting, Tick, file_of, stamp }
 
 table Silence | text: Str {
   nothing     | ""

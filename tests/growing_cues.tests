@@ -3,9 +3,9 @@
 import unicode
 import /captions { Options }
 import /speech
-import ./blocks { clean, from_ann }
-import ./meetings { Pick }
-import ./sentence_ends { chars_with }
+import ./helpers/blocks { clean, from_ann }
+import ./helpers/meetings { Pick }
+import ./helpers/unicode_lists { chars_with }
 
 table Joint  | text: Str {
   touching   | ""

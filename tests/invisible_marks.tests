@@ -1,7 +1,7 @@
 // Checks that marks which nobody can see, such as &lrm;, change nothing that anybody can.
 
 import /captions { Options }
-import ./meetings { Meeting, Source, Tick, escaped, stamp }
+import ./helpers/meetings { Meeting, Source, Tick, escaped, stamp }
 
 table Mark      | written: Str | decoded: Str {
   absent        | ""           | ""

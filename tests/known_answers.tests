@@ -2,7 +2,7 @@
 
 import /captions { Options }
 import /webvtt/cue_text
-import ./blocks { Block, clean, transcript, written }
+import ./helpers/blocks { Block, clean, transcript, written }
 
 fn interrupted_at(end: Int) -> List<Block> {
   [

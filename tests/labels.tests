@@ -2,8 +2,8 @@
 
 import /captions { Cleaned, Options }
 import /cleanup/revision_list { Revision }
-import ./blocks { Block, clean, transcript }
-import ./meetings { Meeting, Tick, file_of, stamp }
+import ./helpers/blocks { Block, clean, transcript }
+import ./helpers/meetings { Meeting, Tick, file_of, stamp }
 
 const with_names = Options { show_names: true }
 

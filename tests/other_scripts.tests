@@ -2,14 +2,7 @@
 
 import unicode
 import /captions { Options }
-import ./blocks { clean, from_ann, transcript }
-
-// Expects Ann's cues to give one turn, and no revision.
-fn expect_turn(texts: [Text], max_revised_words: Int, turn: Str, dropped: Int) {
-  cleaned = clean(from_ann(texts), Options { max_revised_words })
-  expect transcript(cleaned) == "Ann: {turn}"
-  expect cleaned.dropped_words == dropped and cleaned.revisions.is_empty()
-}
+import ./helpers/blocks { clean, expect_turn, from_ann, transcript }
 
 test "words in brackets are kept, even if they begin like a tag" {
   text = each(

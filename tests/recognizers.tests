@@ -2,8 +2,8 @@
 
 import /captions { Options }
 import /cleanup/revision_list { Revision }
-import ./blocks { Block, clean }
-import ./meetings { Pick, Tick }
+import ./helpers/blocks { Block, clean }
+import ./helpers/meetings { Pick, Tick }
 
 // One person's line loses words at its end, scrolls some off its start, and then gains new ones.
 data Update {

@@ -5,7 +5,7 @@
 import /captions { Options, Turn }
 import /cleanup/pace { Passage }
 import /cleanup/revision_list { Revision }
-import ./meetings {
+import ./helpers/meetings {
   Draft, Meeting, Pick, Said, Source, Tick, Token, Voice, escaped, file_of, stamp, text_of,
 }
 

@@ -1,4 +1,5 @@
-// Makes up meetings and their files, for varied_files.tests. It uses none of the library's code.
+// Makes up meetings and their files, for tests with generated input. It uses none of the library's
+// code.
 
 pub table Voice | speaker: Str | opening: Str       | closing: Str | label: Str {
   ann           | "Ann"        | "<v Ann>"          | "</v>"       | "Ann:"

@@ -26,3 +26,10 @@ pub fn written(cleaned: Cleaned) -> List<Block> {
 pub fn from_ann(texts: [Text]) -> List<Block> {
   List.filled_by(texts.size, i => (i * 2000, i * 2000 + 2000, "<v Ann>{texts[i]}</v>"))
 }
+
+// Expects Ann's cues to give one turn, and no revision.
+pub fn expect_turn(texts: [Text], max_revised_words: Int, turn: Str, dropped: Int) {
+  cleaned = clean(from_ann(texts), Options { max_revised_words })
+  expect transcript(cleaned) == "Ann: {turn}"
+  expect cleaned.dropped_words == dropped and cleaned.revisions.is_empty()
+}
