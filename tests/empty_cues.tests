@@ -1,7 +1,29 @@
 // Checks that a cue with no words changes nothing, apart from the count of backward cues.
 
 import /captions { Cleaned, Options }
+import ./helpers/blocks { clean, written }
 import ./helpers/meetings { Meeting, Tick, file_of, stamp }
+
+test "an empty cue doesn't keep the repeats around it" {
+  cleaned = clean([
+    (0, 2000, "<v Ann>we should ship"),
+    (2000, 2300, ""),
+    (2300, 4000, "<v Ann>we should ship on Friday"),
+  ])
+  expect written(cleaned) == [(0, 4000, "<v Ann>we should ship on Friday")]
+  expect cleaned.dropped_words == 3
+}
+
+test "an empty cue doesn't hide that the next has scrolled" {
+  cleaned = clean([
+    (0, 2000, "<v Ann>Yes.</v>\n<v Bob>Sure?</v>"),
+    (2000, 2000, ""),
+    (2000, 4000, "<v Bob>Sure?</v>\n<v Ann>Yes.</v>"),
+  ])
+  expect written(cleaned)
+    == [(0, 1000, "<v Ann>Yes."), (1000, 2000, "<v Bob>Sure?"), (2000, 4000, "<v Ann>Yes.")]
+  expect cleaned.dropped_words == 1
+}
 
 table Silence | text: Str {
   nothing     | ""

@@ -3,9 +3,25 @@
 import unicode
 import /captions { Options }
 import /speech
-import ./helpers/blocks { clean, from_ann }
+import ./helpers/blocks { clean, expect_turn, from_ann }
 import ./helpers/meetings { Pick }
 import ./helpers/unicode_lists { chars_with }
+
+test "a Japanese phrase is written once if it goes on with a mark of length or repetition" {
+  (earlier, later, dropped) = each(
+    ("新しいサーバ", "新しいサーバーを使います", 6),
+    ("多くの人", "多くの人々が来た", 4),
+    ("サーバー", "サーバーAPIです", 4),
+    ("すごい〜", "すごい〜〜", 4),
+  )
+  expect_turn([earlier, later], each(0, 3), later, dropped)
+}
+
+test "so is one that grows a character at a time" {
+  sentence = "新しいサーバーのデータをメールで送ります"
+  texts = List.filled_by(20, i => "{unicode.first_graphemes(sentence, i + 1)}")
+  expect_turn(texts, each(0, 3), sentence, dropped: 190)
+}
 
 table Joint  | text: Str {
   touching   | ""

@@ -1,8 +1,36 @@
-// Checks the end of a sentence against Unicode's own lists of marks, in every rule that it's in.
+// Checks which words end a sentence, by example and against Unicode's own lists of marks, in every
+// rule that depends on it.
 
 import /captions { Options }
-import ./helpers/blocks { clean, from_ann, transcript }
+import ./helpers/blocks { clean, expect_turn, from_ann, transcript }
 import ./helpers/unicode_lists { all_stops, chars_with }
+
+test "a finished sentence isn't withdrawn, whatever closes it and in any script" {
+  (earlier, later) = each(
+    ("She said, ‘I think we can ship.’", "We can wait."),
+    ("She said, 'I think we can ship.'", "We can wait."),
+    ("(I think we can ship.)", "We can wait."),
+    ("[I think we can ship.]", "We can wait."),
+    ("<Oh, we can ship.>", "We can wait."),
+    ("یہ کام آسان ہے۔", "یہ کام ضروری ہے۔"),
+    ("这个方案很好．", "这个方案不行"),
+    ("Είναι αυτό εύκολο;", "Είναι αυτό αναγκαίο"),
+  )
+  expect_turn([earlier, later], 3, "{earlier} {later}", dropped: 0)
+}
+
+test "a closing bracket or a semicolon doesn't end a sentence by itself" {
+  end = each("ship)", "ship;")
+  cleaned =
+    clean(from_ann(["(I think we can {end}", "We can wait."]), Options { max_revised_words: 3 })
+  expect transcript(cleaned) == "Ann: (I think We can wait."
+  expect cleaned.revisions.map(each => each.withdrawn) == [end]
+}
+
+test "a Chinese full stop after a Latin word ends its sentence" {
+  earlier = "这个方案用Python。{each("OK", "#1")}"
+  expect_turn([earlier, "这个方案用Java也行"], 3, "{earlier} 这个方案用Java也行", dropped: 0)
+}
 
 // In turn: a revision, a late mark, a one-word match, a space for a mark, and a break between cues.
 const scenes: List<List<Text>> = [

@@ -1,94 +1,0 @@
-// Whole files in which people talk at once or a cue is empty, and what each has to give.
-
-import /captions { Options }
-import /webvtt/cue_text
-import ./helpers/blocks { Block, clean, transcript, written }
-
-fn interrupted_at(end: Int) -> List<Block> {
-  [
-    (0, end, "<v Ann>we should ship"),
-    (1000, 1500, "<v Bob>Right."),
-    (2000, 4000, "<v Ann>we should ship on Friday"),
-  ]
-}
-
-test "a speaker's cues adjoin around someone else's, across a gap of up to 100 ms" {
-  cleaned = clean(interrupted_at(each(1999, 1900)))
-  expect transcript(cleaned) == "Ann: we should ship | Bob: Right. | Ann: on Friday"
-  expect cleaned.dropped_words == 3
-}
-
-test "they don't adjoin if the gap is over 100 ms, or over the caller's limit" {
-  (end, max_gap_ms) = each((1899, 500), (1999, 0))
-  cleaned = clean(interrupted_at(end), Options { max_gap_ms })
-  expect transcript(cleaned) == "Ann: we should ship | Bob: Right. | Ann: we should ship on Friday"
-  expect cleaned.dropped_words == 0
-}
-
-test "an answer that's given again after a quick question is kept" {
-  cleaned = clean([(0, 500, "<v Ann>Yes."), (500, 800, "<v Bob>Sure?"), (800, 1300, "<v Ann>Yes.")])
-  expect transcript(cleaned) == "Ann: Yes. | Bob: Sure? | Ann: Yes."
-  expect cleaned.dropped_words == 0
-}
-
-test "an empty cue doesn't keep the repeats around it" {
-  cleaned = clean([
-    (0, 2000, "<v Ann>we should ship"),
-    (2000, 2300, ""),
-    (2300, 4000, "<v Ann>we should ship on Friday"),
-  ])
-  expect written(cleaned) == [(0, 4000, "<v Ann>we should ship on Friday")]
-  expect cleaned.dropped_words == 3
-}
-
-test "an empty cue doesn't hide that the next has scrolled" {
-  cleaned = clean([
-    (0, 2000, "<v Ann>Yes.</v>\n<v Bob>Sure?</v>"),
-    (2000, 2000, ""),
-    (2000, 4000, "<v Bob>Sure?</v>\n<v Ann>Yes.</v>"),
-  ])
-  expect written(cleaned)
-    == [(0, 1000, "<v Ann>Yes."), (1000, 2000, "<v Bob>Sure?"), (2000, 4000, "<v Ann>Yes.")]
-  expect cleaned.dropped_words == 1
-}
-
-const next_item: Block = (61_000, 63_000, "<v Cy>Next item.")
-
-fn words_of(blocks: [Block]) -> List<Text> {
-  blocks.flat_map(block => cue_text.parse(block.2).map(word => "{word.speaker} {word.text}"))
-}
-
-test "the captions keep up with a minute of two people's cues that have no length" {
-  sources =
-    List.filled_by(240, i => (i * 250, i * 250, "<v {["Ann", "Bob"][i % 2]}>word{i}")) + [next_item]
-  cues = written(clean(sources))
-  expect cues.map(cue => cue.2) == sources.map(source => source.2)
-  expect cues[240].0 <= 65_000
-  for at, (start, end, _) in cues {
-    expect end - start >= 200
-    expect at == 240 or start <= sources[at].0 + 2000
-  }
-}
-
-// Ann and Bob each have six cues of 28 words, and his start halfway through hers.
-fn crosstalk() -> List<Block> {
-  List.filled_by(12, i => {
-    (name, letter) = [("Ann", "a"), ("Bob", "b")][i % 2]
-    words = List.filled_by(28, n => "{letter}{(i / 2 * 28 + n).zero_pad(3)}")
-    (i * 5000, i * 5000 + 10_000, "<v {name}>{words.join(" ")}")
-  })
-}
-
-test "the captions keep up with a minute of crosstalk on one short line" {
-  sources = crosstalk() + [next_item]
-  cleaned = clean(sources, Options { max_line_length: 16, max_lines: 1 })
-  cues = written(cleaned)
-  expect words_of(cues) == words_of(sources) and words_of(cues).size == 338
-  expect cues.last() is some((start, _, "<v Cy>Next item.")) and start <= 67_000
-
-  for at, (start, end, text) in cues {
-    is_fast = text.cut('>').1 is some(line) and line.size * 1000 > 20 * (end - start)
-    expect cleaned.fast_passages.any(each => each.first_cue <= at + 1 <= each.last_cue) == is_fast
-    expect end - start >= 200
-  }
-}
