@@ -2,7 +2,9 @@
 
 import /captions { Options }
 import /webvtt/cue_text
+import /webvtt/reader
 import ./helpers/blocks { Block, clean, written }
+import ./helpers/meetings { Tick }
 
 const next_item: Block = (61_000, 63_000, "<v Cy>Next item.")
 
@@ -42,5 +44,31 @@ test "the captions keep up with a minute of crosstalk on one short line" {
     is_fast = text.cut('>').1 is some(line) and line.size * 1000 > 20 * (end - start)
     expect cleaned.fast_passages.any(each => each.first_cue <= at + 1 <= each.last_cue) == is_fast
     expect end - start >= 200
+  }
+}
+
+table Talkers | names: Str {
+  ann         | "ann"
+  bob         | "bob"
+  both        | "ann bob"
+  reversed    | "bob ann"
+}
+
+// The screen is updated every 300 ms, with a new word for each person who's talking.
+test "a written cue starts before the update after its first word, however long cues stay up" (
+  updates: List<Talkers>,
+  share_cues: Bool,
+  linger: Tick,
+) {
+  var blocks = List<Block>()
+  for at, talkers in updates + [Talkers.ann] {
+    lines = talkers.names.words().map(name => "<v {name}>{at}</v>")
+    for part in lines.chunks(if share_cues { 2 } else { 1 }) {
+      blocks.push((at * 300, (at + 1) * 300 + linger * 700, part.join("\n")))
+    }
+  }
+
+  for cue in reader.parse(clean(blocks).vtt) {
+    expect cue.words[0].text.to_int() == cue.start / 300
   }
 }

@@ -293,6 +293,16 @@ test "the whole result agrees with the model and the written file" (
   check_meeting(meeting.sources(), options_of(settings))
 }
 
+// With two people and two words, long repeats and scrolls that happen by chance are common.
+test "the whole result agrees with them when two people only have two words" (
+  drafts: List<Draft>,
+  width: Small,
+  height: Tick,
+) {
+  meeting = Meeting { voices: [:ann, :bob, :ann], tokens: [:a, :bb, :a], drafts }
+  check_meeting(meeting.sources(), Options { max_line_length: width, max_lines: 1 + height })
+}
+
 type Revised = Int where 1 <= it <= 10
 
 test "the whole result agrees with them when corrections are followed" (
