@@ -60,6 +60,14 @@ test "the last word is written even if no line ending follows it" {
   expect cleaned.vtt == "WEBVTT\n\n1\n00:00:00.000 --> 00:00:02.000\nwe ship today\n"
 }
 
+test "if two files are joined with no empty line, the second header is a word" {
+  first = "WEBVTT\n\n00:00.000 --> 00:02.000\none\n"
+  second = "WEBVTT\n\n00:02.000 --> 00:04.000\ntwo\n"
+  cleaned = clean("{first}{second}", Options {})
+  expect cleaned.turns.map(turn => (turn.speaker, turn.text)) == [("", "one WEBVTT two")]
+  expect cleaned.revisions.is_empty()
+}
+
 test "a cue that ends before it starts keeps its words, and is counted" {
   cleaned = clean("WEBVTT\n\n00:05.000 --> 00:02.000\nhello", Options {})
   expect cleaned.vtt == "WEBVTT\n\n1\n00:00:05.000 --> 00:00:06.000\nhello\n"

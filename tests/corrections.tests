@@ -1,13 +1,9 @@
 // Whole files in which the recognizer changes its mind, and what each has to give.
 
-import /captions { Cleaned, Options }
-import ./helpers/blocks { Block, clean, from_ann, transcript, written }
+import /captions { Options }
+import ./helpers/blocks { Block, clean, expect_turn, from_ann, listed, transcript, written }
 
 const following = Options { max_revised_words: 3 }
-
-fn listed(cleaned: Cleaned) -> List<(Text, Int, Text, Text)> {
-  cleaned.revisions.map(each => (each.speaker, each.start_ms, each.withdrawn, each.replacement))
-}
 
 test "a revised word gives way to its correction" {
   cleaned = clean(from_ann(["we should shift", "we should ship on Friday"]), following)
@@ -95,6 +91,19 @@ test "a correction can be withdrawn in its turn" {
   expect listed(cleaned) == [("Ann", 1000, "sh", "shift"), ("Ann", 2000, "shift", "ship it")]
 }
 
+test "Chinese is revised by the character" {
+  cleaned = clean(from_ann(["我们周五发布", "我们周六发布吧"]), following)
+  expect transcript(cleaned) == "Ann: 我们周六发布吧" and cleaned.dropped_words == 3
+  expect listed(cleaned) == [("Ann", 2000, "五发布", "六发布吧")]
+}
+
+test "one Latin word in a Chinese list is revised by itself" {
+  cleaned =
+    clean(from_ann(["我们用Java、Go", "我们用Java、Rust"]), Options { max_revised_words: 1 })
+  expect transcript(cleaned) == "Ann: 我们用Java、Rust" and cleaned.dropped_words == 4
+  expect listed(cleaned) == [("Ann", 2000, "Go", "Rust")]
+}
+
 test "a revision reaches around someone else's cue" {
   blocks: List<Block> = [
     (0, 2000, "<v Ann>we should shift"),
@@ -166,6 +175,11 @@ test "lines and reading speed go by the last spelling" {
 test "a spelling reaches back through every cue that repeated the word" {
   blocks = from_ann(["so can we", "Can we, ship"]) + [(4000, 5000, "<v Ann>WE ship?")]
   expect transcript(clean(blocks, following)) == "Ann: so Can WE ship?"
+}
+
+test "a word that only matches by chance is dropped, and respelled like any other" {
+  expect_turn(["tell us", "US sales rose"], 0, "tell us sales rose", dropped: 1)
+  expect_turn(["tell us", "US sales rose"], 3, "tell US sales rose", dropped: 1)
 }
 
 test "a respelled word keeps its place and its time" {

@@ -3,7 +3,7 @@
 import unicode
 import /captions { Options }
 import /speech
-import ./helpers/blocks { clean, expect_turn, from_ann }
+import ./helpers/blocks { clean, expect_turn, from_ann, listed, transcript }
 import ./helpers/meetings { Pick }
 import ./helpers/unicode_lists { chars_with }
 
@@ -21,6 +21,15 @@ test "so is one that grows a character at a time" {
   sentence = "新しいサーバーのデータをメールで送ります"
   texts = List.filled_by(20, i => "{unicode.first_graphemes(sentence, i + 1)}")
   expect_turn(texts, each(0, 3), sentence, dropped: 190)
+}
+
+test "a Latin word that grows a letter at a time is written twice, or revised" {
+  texts: List<Text> = ["我们用Ja", "我们用Java"]
+  expect_turn(texts, 0, "我们用Ja 我们用Java", dropped: 0)
+
+  cleaned = clean(from_ann(texts), Options { max_revised_words: 3 })
+  expect transcript(cleaned) == "Ann: 我们用Java" and cleaned.dropped_words == 3
+  expect listed(cleaned) == [("Ann", 2000, "Ja", "Java")]
 }
 
 table Joint  | text: Str {

@@ -127,6 +127,13 @@ test "a label wraps within the line limits" {
   expect_cues(cleaned, [(0, 2000, "<v Mary Ann Lee>Mary Ann\nLee: Not\nyet.</v>")])
 }
 
+test "a label wraps at a Chinese comma" {
+  options = Options { ..with_names, max_line_length: 4, max_lines: 3 }
+  cleaned = clean([(0, 2000, "<v Ann、Bob>OK")], options)
+  expect_cues(cleaned, [(0, 2000, "<v Ann、Bob>Ann、\nBob:\nOK</v>")])
+  expect cleaned.turns.map(turn => (turn.speaker, turn.text)) == [("Ann、Bob", "OK")]
+}
+
 test "a label that leaves no room for a word gets a second to itself" {
   cleaned = clean([(0, 4000, "<v Ann Lee>Not yet.")], Options {
     ..with_names,

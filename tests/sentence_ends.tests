@@ -2,7 +2,7 @@
 // rule that depends on it.
 
 import /captions { Options }
-import ./helpers/blocks { clean, expect_turn, from_ann, transcript }
+import ./helpers/blocks { clean, expect_turn, from_ann, listed, transcript }
 import ./helpers/unicode_lists { all_stops, chars_with }
 
 test "a finished sentence isn't withdrawn, whatever closes it and in any script" {
@@ -30,6 +30,12 @@ test "a closing bracket or a semicolon doesn't end a sentence by itself" {
 test "a Chinese full stop after a Latin word ends its sentence" {
   earlier = "这个方案用Python。{each("OK", "#1")}"
   expect_turn([earlier, "这个方案用Java也行"], 3, "{earlier} 这个方案用Java也行", dropped: 0)
+}
+
+test "a full stop inside a word doesn't end a sentence" {
+  cleaned = clean(from_ann(["we can ship.OK", "we can wait"]), Options { max_revised_words: 3 })
+  expect transcript(cleaned) == "Ann: we can wait" and cleaned.dropped_words == 2
+  expect listed(cleaned) == [("Ann", 2000, "ship.OK", "wait")]
 }
 
 // In turn: a revision, a late mark, a one-word match, a space for a mark, and a break between cues.

@@ -22,6 +22,11 @@ pub fn written(cleaned: Cleaned) -> List<Block> {
   })
 }
 
+// Each revision's speaker, time, withdrawn words and replacement.
+pub fn listed(cleaned: Cleaned) -> List<(Text, Int, Text, Text)> {
+  cleaned.revisions.map(each => (each.speaker, each.start_ms, each.withdrawn, each.replacement))
+}
+
 // Adjoining cues of Ann's, of two seconds each.
 pub fn from_ann(texts: [Text]) -> List<Block> {
   List.filled_by(texts.size, i => (i * 2000, i * 2000 + 2000, "<v Ann>{texts[i]}</v>"))
