@@ -11,25 +11,37 @@ func stamp(ms int) string {
 	return fmt.Sprintf("%02d:%02d:%02d.%03d", ms/3_600_000, ms/60_000%60, ms/1000%60, ms%1000)
 }
 
+func speakerName(number int) string { return fmt.Sprint("Speaker ", number) }
+
+func voiced(speaker, text string) string { return "<v " + speaker + ">" + text }
+
+// cueList builds a WebVTT file, a cue at a time.
+type cueList struct{ text strings.Builder }
+
+func (c *cueList) add(startMs, endMs int, text string) {
+	fmt.Fprintf(&c.text, "\n%s --> %s\n%s\n", stamp(startMs), stamp(endMs), text)
+}
+
+func (c *cueList) file() string { return "WEBVTT\n" + c.text.String() }
+
 // Each of the day's 72,000 words has a cue of its own, which repeats up to 14 more.
 func TestEightHourMeeting(t *testing.T) {
 	const turnCount, turnWords, wordMs = 1200, 60, 400
 
-	var file strings.Builder
-	file.WriteString("WEBVTT\n")
+	var cues cueList
 	var want []Turn
 	for turn := range turnCount {
-		speaker, start := fmt.Sprint("Speaker ", turn%5), turn*turnWords*wordMs
+		speaker, start := speakerName(turn%5), turn*turnWords*wordMs
 		var words []string
 		for i := range turnWords {
 			words = append(words, fmt.Sprint("word", i))
-			fmt.Fprintf(&file, "\n%s --> %s\n<v %s>%s\n", stamp(start+i*wordMs), stamp(start+(i+1)*wordMs),
-				speaker, strings.Join(words[max(0, i-14):], " "))
+			text := strings.Join(words[max(0, i-14):], " ")
+			cues.add(start+i*wordMs, start+(i+1)*wordMs, voiced(speaker, text))
 		}
 		want = append(want, Turn{speaker, int64(start), int64(start + turnWords*wordMs), strings.Join(words, " ")})
 	}
 
-	got := mustClean(t, file.String(), DefaultOptions())
+	got := mustClean(t, cues.file(), DefaultOptions())
 	if len(got.Turns) != len(want) || len(got.FastPassages) != 0 {
 		t.Fatalf("got %d turns and %d fast passages", len(got.Turns), len(got.FastPassages))
 	}
@@ -44,12 +56,11 @@ func TestEightHourMeeting(t *testing.T) {
 func TestEightHoursOfRevisions(t *testing.T) {
 	const turnCount, turnWords, wordMs = 1200, 60, 400
 
-	var file strings.Builder
-	file.WriteString("WEBVTT\n")
+	var cues cueList
 	var turns []Turn
 	var revisions []Revision
 	for turn := range turnCount {
-		speaker, start := fmt.Sprint("Speaker ", turn%5), turn*turnWords*wordMs
+		speaker, start := speakerName(turn%5), turn*turnWords*wordMs
 		words := []string{"well", "so"}
 		for i := range turnWords {
 			words = append(words, fmt.Sprint("word", i))
@@ -60,35 +71,39 @@ func TestEightHoursOfRevisions(t *testing.T) {
 				revisions = append(revisions, Revision{speaker, int64(start + i*wordMs),
 					fmt.Sprintf("word%dx", i-1), strings.Join(words[len(words)-2:], " ")})
 			}
-			fmt.Fprintf(&file, "\n%s --> %s\n<v %s>%s\n", stamp(start+i*wordMs), stamp(start+(i+1)*wordMs), speaker, text)
+			cues.add(start+i*wordMs, start+(i+1)*wordMs, voiced(speaker, text))
 		}
 		turns = append(turns, Turn{speaker, int64(start), int64(start + turnWords*wordMs), strings.Join(words, " ")})
 	}
 
 	options := DefaultOptions()
 	options.MaxRevisedWords = 10
-	got := mustClean(t, file.String(), options)
+	got := mustClean(t, cues.file(), options)
 	if !slices.Equal(got.Turns, turns) || !slices.Equal(got.Revisions, revisions) {
 		t.Errorf("the %d turns or the %d revisions are wrong", len(got.Turns), len(got.Revisions))
 	}
 }
 
-// Two people take turns with cues of no length, which would fall hours behind at a second each.
-func TestEightHoursOfCrosstalk(t *testing.T) {
-	const wordCount, wordMs = 115_200, 250
+const crosstalkWords, crosstalkWordMs = 115_200, 250
 
-	var file strings.Builder
-	file.WriteString("WEBVTT\n")
-	for i := range wordCount {
-		fmt.Fprintf(&file, "\n%s --> %[1]s\n<v Speaker %d>word%d\n", stamp(i*wordMs), i%2, i)
+// crosstalk returns eight hours in which two people take turns, with one word in each cue of no length.
+func crosstalk() string {
+	var cues cueList
+	for i := range crosstalkWords {
+		start := i * crosstalkWordMs
+		cues.add(start, start, voiced(speakerName(i%2), fmt.Sprint("word", i)))
 	}
+	return cues.file()
+}
 
-	got := mustClean(t, file.String(), DefaultOptions())
-	if len(got.Turns) != wordCount {
+// The cues would fall hours behind at a second each.
+func TestEightHoursOfCrosstalk(t *testing.T) {
+	got := mustClean(t, crosstalk(), DefaultOptions())
+	if len(got.Turns) != crosstalkWords {
 		t.Fatalf("got %d turns", len(got.Turns))
 	}
 	for i, turn := range got.Turns {
-		if delay := turn.StartMs - int64(i*wordMs); delay < 0 || delay > 2000 || turn.EndMs-turn.StartMs < 480 {
+		if delay := turn.StartMs - int64(i*crosstalkWordMs); delay < 0 || delay > 2000 || turn.EndMs-turn.StartMs < 480 {
 			t.Fatalf("got %+v", turn)
 		}
 	}
@@ -96,22 +111,14 @@ func TestEightHoursOfCrosstalk(t *testing.T) {
 
 // Every word is a turn, and its label takes two cues of its own.
 func TestEightHoursOfLabels(t *testing.T) {
-	const wordCount, wordMs = 115_200, 250
-
-	var file strings.Builder
-	file.WriteString("WEBVTT\n")
-	for i := range wordCount {
-		fmt.Fprintf(&file, "\n%s --> %[1]s\n<v Speaker %d>word%d\n", stamp(i*wordMs), i%2, i)
-	}
-
 	options := DefaultOptions()
 	options.ShowNames, options.MaxLineLength, options.MaxLines = true, 7, 1
-	got := mustClean(t, file.String(), options)
-	if cues := strings.Count(got.VTT, "-->"); len(got.Turns) != wordCount || cues != 3*wordCount {
+	got := mustClean(t, crosstalk(), options)
+	if cues := strings.Count(got.VTT, "-->"); len(got.Turns) != crosstalkWords || cues != 3*crosstalkWords {
 		t.Fatalf("got %d turns and %d cues", len(got.Turns), cues)
 	}
 	for i, turn := range got.Turns {
-		if delay := turn.StartMs - int64(i*wordMs); delay < 0 || delay > 2000 || turn.Text != fmt.Sprint("word", i) {
+		if delay := turn.StartMs - int64(i*crosstalkWordMs); delay < 0 || delay > 2000 || turn.Text != fmt.Sprint("word", i) {
 			t.Fatalf("got %+v", turn)
 		}
 	}
@@ -123,20 +130,18 @@ func TestEightHoursOfJapanese(t *testing.T) {
 	const sentence = "はい、人々はサーバーのデータをメールで送ります。"
 	characters := []rune(sentence)
 
-	var file strings.Builder
-	file.WriteString("WEBVTT\n")
+	var cues cueList
 	for turn := range turnCount {
 		for i := range characters {
 			start := (turn*len(characters) + i) * characterMs
-			fmt.Fprintf(&file, "\n%s --> %s\n<v Speaker %d>%s\n", stamp(start), stamp(start+characterMs),
-				turn%5, string(characters[:i+1]))
+			cues.add(start, start+characterMs, voiced(speakerName(turn%5), string(characters[:i+1])))
 		}
 	}
 
 	for revised, want := range map[int]string{0: "はい 人々はサーバーのデータをメールで送ります", 3: sentence} {
 		options := DefaultOptions()
 		options.MaxRevisedWords = revised
-		got := mustClean(t, file.String(), options)
+		got := mustClean(t, cues.file(), options)
 		if len(got.Turns) != turnCount || len(got.Revisions) != 0 {
 			t.Fatalf("got %d turns and %d revisions", len(got.Turns), len(got.Revisions))
 		}
@@ -146,6 +151,10 @@ func TestEightHoursOfJapanese(t *testing.T) {
 			}
 		}
 	}
+}
+
+func twoCues(first, second string) string {
+	return "WEBVTT\n\n00:00.000 --> 00:01.000\n" + first + "\n\n00:01.000 --> 00:02.000\n" + second
 }
 
 // Each of these would take minutes if some step were quadratic.
@@ -173,7 +182,7 @@ func TestHugeCues(t *testing.T) {
 		"closers":    {"好" + strings.Repeat("。.\u200e）", n) + "好", "好", 1},
 	} {
 		t.Run(name, func(t *testing.T) {
-			file := "WEBVTT\n\n00:00.000 --> 00:01.000\n" + test.first + "\n\n00:01.000 --> 00:02.000\n" + test.second
+			file := twoCues(test.first, test.second)
 			if got := mustClean(t, file, DefaultOptions()); got.DroppedWords != test.dropped {
 				t.Errorf("dropped %d words, want %d", got.DroppedWords, test.dropped)
 			}
@@ -202,7 +211,7 @@ func TestHugeRevisions(t *testing.T) {
 		"crowd":   {crowd.String(), strings.ReplaceAll(crowd.String(), "ship", "wait"), 2 * n, n},
 	} {
 		t.Run(name, func(t *testing.T) {
-			file := "WEBVTT\n\n00:00.000 --> 00:01.000\n" + test.first + "\n\n00:01.000 --> 00:02.000\n" + test.second
+			file := twoCues(test.first, test.second)
 			if got := mustClean(t, file, options); got.DroppedWords != test.dropped || len(got.Revisions) != test.revisions {
 				t.Errorf("dropped %d words, with %d revisions", got.DroppedWords, len(got.Revisions))
 			}

@@ -20,6 +20,16 @@ const steadyExample = `WEBVTT
 <v Bob>On Friday? No, no, that's too soon.</v>
 `
 
+// tempFile writes a file that lasts until the test ends, and returns its path.
+func tempFile(t *testing.T, contents string) string {
+	t.Helper()
+	path := filepath.Join(t.TempDir(), "meeting.vtt")
+	if err := os.WriteFile(path, []byte(contents), 0o600); err != nil {
+		t.Fatal(err)
+	}
+	return path
+}
+
 func TestCommand(t *testing.T) {
 	const ann = "[0:00:01] Ann Lee: Shall we ask R&D to ship on Friday?\n"
 	const bob = "[0:00:04] Bob: On Friday? No, no, that's too soon.\n"
@@ -46,10 +56,7 @@ func TestCommand(t *testing.T) {
 
 func TestLimitFlagsApply(t *testing.T) {
 	const file = "WEBVTT\n\n00:00.000 --> 00:01.000\na b\n\n00:01.700 --> 00:03.000\nb c d e\n"
-	path := filepath.Join(t.TempDir(), "gap.vtt")
-	if err := os.WriteFile(path, []byte(file), 0o600); err != nil {
-		t.Fatal(err)
-	}
+	path := tempFile(t, file)
 
 	for gap, lines := range map[string]string{"699ms": "a b\nb c\nd e\n", "700ms": "a b\nc d\ne\n"} {
 		var output strings.Builder
@@ -65,10 +72,7 @@ func TestRevisionsFollowTheFastPassages(t *testing.T) {
 		"\n00:02.000 --> 00:04.000\n<v Ann>we should ship on Friday\n" +
 		"\n01:04.000 --> 01:04.100\nno way um\n" +
 		"\n01:04.100 --> 01:04.200\nNo way!\n"
-	path := filepath.Join(t.TempDir(), "revised.vtt")
-	if err := os.WriteFile(path, []byte(file), 0o600); err != nil {
-		t.Fatal(err)
-	}
+	path := tempFile(t, file)
 
 	const wantTurns = "[0:00:00] Ann: we should ship on Friday\n[0:01:04] (unnamed): No way!\n"
 	const wantLists = `too fast (35.0 characters a second): [0:01:04] (unnamed): No way!
@@ -82,13 +86,27 @@ revised: [0:01:04] (unnamed): "um" became ""
 	}
 }
 
+func TestBackwardCuesFollowTheRevisions(t *testing.T) {
+	const file = "WEBVTT\n\n00:00.000 --> 00:02.000\n<v Ann>we should shift\n" +
+		"\n00:02.000 --> 00:04.000\n<v Ann>we should ship\n" +
+		"\n01:01:05.000 --> 01:01:04.000\nYes.\n"
+	path := tempFile(t, file)
+
+	const wantTurns = "[0:00:00] Ann: we should ship\n[1:01:05] (unnamed): Yes.\n"
+	const wantLists = `revised: [0:00:02] Ann: "shift" became "ship"
+cues that ended before they started, and were retimed: 1
+`
+	var stdout, stderr strings.Builder
+	code := run([]string{"-turns", "-revised", "3", path}, &stdout, &stderr)
+	if code != 0 || stdout.String() != wantTurns || stderr.String() != wantLists {
+		t.Errorf("got %d, %q and %q", code, &stdout, &stderr)
+	}
+}
+
 func TestNamesAreInTheCaptionsAndNotTheTranscript(t *testing.T) {
 	const file = "WEBVTT\n\n00:00.000 --> 00:02.000\n<v Ann Lee>Shall we ship?\n" +
 		"\n00:02.000 --> 00:04.000\n<v Bob>Not yet.\n"
-	path := filepath.Join(t.TempDir(), "question.vtt")
-	if err := os.WriteFile(path, []byte(file), 0o600); err != nil {
-		t.Fatal(err)
-	}
+	path := tempFile(t, file)
 
 	const cues = "WEBVTT\n\n1\n00:00:00.000 --> 00:00:02.000\n<v Ann Lee>Ann Lee: Shall we ship?</v>\n" +
 		"\n2\n00:00:02.000 --> 00:00:04.000\n<v Bob>Bob: Not yet.</v>\n"
