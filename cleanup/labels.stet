@@ -3,6 +3,7 @@
 // A label is set as words, so the line limits and the reading speed count it like any others.
 
 import /speech { Speaker, Word }
+import /text/splitting
 import ./timing { TimedWord, untimed }
 
 // A label starts with its turn's first word, and takes none of that word's time.
@@ -31,7 +32,7 @@ pub fn add(words: [TimedWord]) -> List<TimedWord> {
 fn label_of(speaker: Speaker) -> List<Word> {
   claim every word in result { word.is_label and word.speaker == speaker }
 
-  speech.split_label(speaker, if speaker.is_empty() { "(unnamed):" } else { "{speaker}:" })
+  splitting.split_label(speaker, if speaker.is_empty() { "(unnamed):" } else { "{speaker}:" })
 }
 
 // Each turn begins with its speaker's label and a space, unless it's the first and has no name.

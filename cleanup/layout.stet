@@ -2,6 +2,7 @@
 
 import unicode
 import /speech { Millis, Speaker, Word }
+import /text/invisible { visible }
 import ./timing { TimedWord, untimed }
 
 pub data Limits { line_length: Int, lines: Int } where line_length >= 1 and lines >= 1
@@ -61,7 +62,7 @@ pub spec fn fits_line(line: [Word], line_length: Int) -> Bool {
 
 // This counts for itself, without `Word.width` or `Word.added_width`, so that it checks them too.
 pub spec fn line_width(line: [Word]) -> Int {
-  line.sum(word => unicode.grapheme_count(speech.visible(word.text))) + speech.space_count(line)
+  line.sum(word => unicode.grapheme_count(visible(word.text))) + speech.space_count(line)
 }
 
 // Counts the words before the next pause or change of speaker.

@@ -5,6 +5,7 @@
 // Where nothing matches, the cue may be a revision, which matches once a few words are withdrawn.
 
 import /speech { Cue, Millis, Speaker, Word }
+import /text/invisible { visible }
 import ./revision
 import ./seam
 import ./spelling
@@ -213,7 +214,7 @@ spec fn matched_count(earlier: [Word], later: [Word]) -> Int {
   if size != 1 or earlier.size == 1 { return size }
 
   last = earlier[earlier.size - 1]
-  is_rewritten = speech.visible(last.text) != speech.visible(later[0].text)
+  is_rewritten = visible(last.text) != visible(later[0].text)
   if last.ends_sentence() and is_rewritten { 0 } else { 1 }
 }
 
@@ -347,9 +348,7 @@ fn overlap_size(earlier: [Word], later: [Word]) -> Size {
 // But a cue of just "Okay." and then "Okay, so" is a recognizer changing its punctuation.
 fn is_coincidence(earlier: [Word], first: Word) -> Bool {
   last = earlier[earlier.size - 1]
-  earlier.size > 1
-    and last.ends_sentence()
-    and speech.visible(last.text) != speech.visible(first.text)
+  earlier.size > 1 and last.ends_sentence() and visible(last.text) != visible(first.text)
 }
 
 fn without_first(words: [Word], dropped: Map<Speaker, Size>) -> List<Word> {

@@ -1,3 +1,5 @@
+import /text/splitting
+
 // A caption of ten characters.
 fn ten(name: Str, start: Int, end: Int) -> Caption {
   speaker: Frozen<Text> = Frozen.of(name)
@@ -5,7 +7,7 @@ fn ten(name: Str, start: Int, end: Int) -> Caption {
     speaker,
     start,
     end,
-    lines: ["ab cd", "ef gh"].map(line => speech.split_words(speaker, line)),
+    lines: ["ab cd", "ef gh"].map(line => splitting.split_words(speaker, line)),
   }
 }
 
@@ -17,7 +19,7 @@ test "a cue at exactly the limit can be read" {
 
 test "speed counts the characters that a person sees, and only the spaces that are written" {
   speaker: Frozen<Text> = Frozen.of("Ann")
-  lines: List<List<speech.Word>> = [speech.split_words(speaker, "e\u{301} 👍🏽 今日の会議。")]
+  lines: List<List<speech.Word>> = [splitting.split_words(speaker, "e\u{301} 👍🏽 今日の会議。")]
   expect fast_passages([Caption { speaker, start: 0, end: 500, lines }], 20).is_empty()
   expect fast_passages([Caption { speaker, start: 0, end: 499, lines }], 20).size == 1
 }

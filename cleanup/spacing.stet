@@ -4,6 +4,8 @@
 // would read as "不要" (Don't), and "3，5" as "35".
 
 import /speech { Word }
+import /text/punctuation
+import /text/splitting
 import ./timing { TimedWord, untimed }
 
 // If the words have their last spellings, a mark that's gone was taken back, and wasn't just late.
@@ -19,9 +21,9 @@ pub fn keep_apart(edit words: List<TimedWord>, has_last_spellings: Bool) {
 
 fn needs_space(previous: Word, word: Word, has_last_spellings: Bool) -> Bool {
   if not word.follows_punctuation { return false }
-  if not has_last_spellings and not speech.is_punctuated(previous.text) { return true }
+  if not has_last_spellings and not punctuation.is_punctuated(previous.text) { return true }
 
-  speech.run_together(previous.text, word.text)
+  splitting.run_together(previous.text, word.text)
 }
 
 // The same words, with a space wherever one stands in for punctuation.
@@ -34,8 +36,8 @@ pub spec fn spaced(words: [Word], has_last_spellings: Bool) -> [Word] {
   before = words[..words.size - 1]
   gains_space = last.follows_punctuation
     and before.last() is some(previous)
-    and (speech.run_together(previous.text, last.text)
-      or not (has_last_spellings or speech.is_punctuated(previous.text)))
+    and (splitting.run_together(previous.text, last.text)
+      or not (has_last_spellings or punctuation.is_punctuated(previous.text)))
   spaced(before, has_last_spellings)
     + [Word { ..last, is_attached: last.is_attached and not gains_space }]
 }

@@ -1,16 +1,17 @@
 // Decides which spellings are the same word.
 
 import unicode
-import /speech
+import /text/invisible { visible }
+import /text/punctuation
 
 // What's compared of a word. Recognizers revise case and punctuation as a sentence grows, so those
 // don't count. Marks that change the meaning do, as in we're, -5, .5, 5% and C#.
 pub fn match_key(text: Str) -> Text {
   // Once what's invisible and the marks around the word are gone, only its case and the shape of an
   // apostrophe change. The claims about overlap call this function, so they rest on this one.
-  claim result == unicode.name_key(core_of(speech.visible(text))).replace("’", "'")
+  claim result == unicode.name_key(core_of(visible(text))).replace("’", "'")
 
-  unicode.name_key(bare_word(speech.visible(text))).replace("’", "'")
+  unicode.name_key(bare_word(visible(text))).replace("’", "'")
 }
 
 fn bare_word(text: Str) -> Str {
@@ -28,7 +29,7 @@ fn bare_word(text: Str) -> Str {
 fn trim_opening(text: Str) -> Str {
   claim result == without_opening(text)
 
-  unicode.split_prefix_where(text, c => speech.is_quote(c) or c is ('¿' | '¡')).1
+  unicode.split_prefix_where(text, c => is_quote(c) or c is ('¿' | '¡')).1
 }
 
 fn trim_closing(text: Str) -> Str {
@@ -40,8 +41,10 @@ fn trim_closing(text: Str) -> Str {
 fn is_closing_mark(c: Char) -> Bool {
   claim result == may_close(Int(c))
 
-  speech.is_quote(c) or speech.is_sentence_punctuation(c)
+  is_quote(c) or punctuation.is_sentence_punctuation(c)
 }
+
+fn is_quote(c: Char) -> Bool { c is '"' | '“' | '”' | '„' | '«' | '»' | '「' | '」' }
 
 spec fn has_meaning(byte: u8) -> Bool {
   byte is 'a'..='z' | 'A'..='Z' | '0'..='9' | '\'' | '-' | '+' | '%' | '$' | '#'
@@ -84,7 +87,7 @@ spec fn may_open(code: Int) -> Bool { is_double_quote(code) or code is ('¿' | '
 spec fn may_close(code: Int) -> Bool {
   is_double_quote(code)
     or code is ('.' | '?' | '!' | '…')
-    or (code > 127 and speech.sentence_terminals.has(code))
+    or (code > 127 and punctuation.sentence_terminals.has(code))
     or code is (0x37e | 0x55c | 0x55e | 0x5c3 | 0xf0d | 0xf0e | 0x2cfe | 0x16e9a)
     or code is (',' | ';' | ':' | '，' | '、' | '،')
 }

@@ -1,3 +1,5 @@
+import /text/invisible { visible }
+
 // The spellings on one line are the same word, and no two lines are.
 const word_list = """
   we're We’re “WE'RE,”
@@ -50,7 +52,7 @@ test "spellings match exactly when they're the same word" {
 }
 
 test "no character inside a word is ignored, unless it's invisible" (c: Char) {
-  expect (match_key("a{c}b") == match_key("ab")) == speech.visible("{c}").is_empty()
+  expect (match_key("a{c}b") == match_key("ab")) == visible("{c}").is_empty()
 }
 
 test "in any script, only punctuation is ignored at the edge of a word" {

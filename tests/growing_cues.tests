@@ -2,7 +2,7 @@
 
 import unicode
 import /captions { Options }
-import /speech
+import /text/splitting
 import ./helpers/blocks { clean, expect_turn, from_ann, listed, transcript }
 import ./helpers/meetings { Pick }
 import ./helpers/unicode_lists { chars_with }
@@ -115,6 +115,6 @@ test "no Chinese or Japanese letter or ditto mark changes the word before it as 
   used = ["scx=Han", "scx=Hiragana", "scx=Katakana"].flat_map(chars_with)
   letters = used.filter(c => unicode.is_letter(c) and unicode.grapheme_count("人{c}") == 2)
   for c in letters + ['\u{3003}'] {
-    expect speech.split_words(Frozen.of(""), "A{c}{c}A").size == 4
+    expect splitting.split_words(Frozen.of(""), "A{c}{c}A").size == 4
   }
 }

@@ -3,6 +3,7 @@
 import html
 import unicode
 import /speech { Speaker, Word }
+import /text/splitting
 import ./timestamp
 
 type Tag = voice(Speaker) | voice_end | separator | decoration
@@ -40,7 +41,7 @@ fn Reading.apply(edit self, tag: Tag) {
 
 fn Reading.flush(edit self) {
   speaker: Speaker = @voices.last() else Frozen.of("")
-  @words.append(speech.split_words(speaker, @pending))
+  @words.append(splitting.split_words(speaker, @pending))
   @pending.clear()
 }
 

@@ -1,10 +1,11 @@
 import unicode
 import /speech { Cue }
+import /text/splitting
 import ./reader
 
 fn reads_back(name: Str, text: Str) -> Bool {
   speaker = Frozen.of(unicode.words(name).join(" "))
-  line = speech.split_words(speaker, "{text} end")
+  line = splitting.split_words(speaker, "{text} end")
   file = write([Caption { speaker, start: 0, end: 1, lines: [line, line] }])
   reader.parse(file) == [Cue { start: 0, end: 1, words: line + line }]
 }
@@ -19,6 +20,7 @@ test "text that looks like WebVTT's own syntax reads back" {
 
 test "only the times have an arrow, which would end the cue in a player" {
   speaker = Frozen.of(each("a --> b", "Ann --"))
-  file = write([Caption { speaker, start: 0, end: 1, lines: [speech.split_words(speaker, "-->")] }])
+  file =
+    write([Caption { speaker, start: 0, end: 1, lines: [splitting.split_words(speaker, "-->")] }])
   expect file.count("-->") == 1
 }

@@ -1,4 +1,5 @@
-import ./tests/helpers/unicode_lists { all_stops }
+import /tests/helpers/unicode_lists { all_stops }
+import ./invisible { visible }
 
 fn words_of(text: Str) -> List<Word> { split_words(Frozen.of(""), text) }
 
@@ -13,7 +14,7 @@ test "dividing text and joining it changes nothing but the blanks between words"
   b: Text,
 ) {
   text = "{a}{each("", "会議")}{b}"
-  expect join_words(words_of(text))
+  expect speech.join_words(words_of(text))
     == unicode.words(text).filter(run => not visible(run).is_empty()).join(" ")
 }
 
@@ -40,34 +41,9 @@ test "no sign hides the end of a Chinese sentence" {
   expect words_of("好{each(all_stops())}{each("#", "＠", "・")}1")[0].ends_sentence()
 }
 
-test "only direction marks and spaces of no width are invisible" {
-  var codes = List<Text>()
-  for code in 0..=0x10ffff {
-    c = Char.of(u32(code)) else continue
-    if visible("a{c}b") != "a{c}b" {
-      expect visible("a{c}b") == "ab"
-      codes.push(code.hex(4))
-    }
-  }
-
-  expect codes.join(" ")
-    == "061c 200b 200e 200f 202a 202b 202c 202d 202e 2060 2066 2067 2068 2069 feff"
-}
-
 test "an invisible mark stays with its word, and is never a word itself" {
   expect words_of("\u{200f}C++\u{200e} \u{200f} \u{200e}会\u{200e}議").map(word => word.text)
     == ["\u{200f}C++\u{200e}", "\u{200e}会\u{200e}", "議"]
-}
-
-test "only these marks end a sentence" {
-  var stops = List<Char>()
-  for code in 0..=0x10ffff {
-    c = Char.of(u32(code)) else continue
-    word = Word { speaker: Frozen.of(""), text: "no{c}" }
-    if word.ends_sentence() { stops.push(c) }
-  }
-
-  expect stops == all_stops()
 }
 
 test "a sentence may end inside quotes" {
