@@ -29,7 +29,7 @@ fn bare_word(text: Str) -> Str {
 fn trim_opening(text: Str) -> Str {
   claim result == without_opening(text)
 
-  unicode.split_prefix_where(text, c => is_quote(c) or c is ('¿' | '¡')).1
+  unicode.split_prefix_where(text, c => is_ignored_quote(c) or c is ('¿' | '¡')).1
 }
 
 fn trim_closing(text: Str) -> Str {
@@ -41,10 +41,12 @@ fn trim_closing(text: Str) -> Str {
 fn is_closing_mark(c: Char) -> Bool {
   claim result == may_close(Int(c))
 
-  is_quote(c) or punctuation.is_sentence_punctuation(c)
+  is_ignored_quote(c) or punctuation.is_sentence_punctuation(c)
 }
 
-fn is_quote(c: Char) -> Bool { c is '"' | '“' | '”' | '„' | '«' | '»' | '「' | '」' }
+// A match ignores these around a word. A single quote counts, since it may be the apostrophe of
+// dogs' or 'em.
+fn is_ignored_quote(c: Char) -> Bool { c is '"' | '“' | '”' | '„' | '«' | '»' | '「' | '」' }
 
 spec fn has_meaning(byte: u8) -> Bool {
   byte is 'a'..='z' | 'A'..='Z' | '0'..='9' | '\'' | '-' | '+' | '%' | '$' | '#'

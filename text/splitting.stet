@@ -54,9 +54,9 @@ fn split_unspaced(run: Str) -> List<Str> {
     begins_word = match last {
       none => false
       some(mark) if has_ended =>
-        not trails_end(c) or (is_divider(mark) and is_dotted_word(run[at..]))
-      some(before) =>
-        (has_unspaced or is_unspaced) and not (clings_to_next(before) or clings_to_last(c))
+        not stays_with_ending_mark(c) or (is_word_ending_mark(mark) and is_dotted_word(run[at..]))
+      some(before) => (has_unspaced or is_unspaced)
+        and not (stays_with_next_character(before) or stays_with_previous_character(c))
     }
 
     if begins_word {
@@ -65,7 +65,9 @@ fn split_unspaced(run: Str) -> List<Str> {
     }
 
     has_unspaced = has_unspaced or is_unspaced
-    has_ended = has_ended or is_divider(c) or (has_unspaced and punctuation.is_stop(c))
+    has_ended = has_ended
+      or is_word_ending_mark(c)
+      or (has_unspaced and punctuation.is_sentence_ending_mark(c))
     last = c
     at += grapheme.size
   }
@@ -74,7 +76,8 @@ fn split_unspaced(run: Str) -> List<Str> {
   parts
 }
 
-// Unicode gives no one script to "ー", to some marks of repetition, or to "〆" and "〼".
+// Each Chinese or Japanese character is a word. Unicode gives no one script to "ー", to some marks
+// of repetition, or to "〆" and "〼".
 fn is_own_word(c: Char) -> Bool {
   unicode.script(c) is (:han | :hiragana | :katakana)
     or c is ('ー' | 'ｰ' | '\u{3003}' | '〱'..='〵' | '〆' | '〼')
@@ -83,12 +86,15 @@ fn is_own_word(c: Char) -> Bool {
 // After a Japanese character, this is a mark of length. In "10〜20", it's part of a word.
 fn is_wave(c: Char) -> Bool { c is '〜' | '～' | '〰' }
 
-// "．" and "：" aren't among these, since they're also in "3．5" and "10：30".
-fn is_divider(c: Char) -> Bool { c is '。' | '，' | '、' | '？' | '！' }
+// These end a word of any script, with no space. "．" and "：" aren't among them, since they're
+// also in "3．5" and "10：30".
+fn is_word_ending_mark(c: Char) -> Bool { c is '。' | '，' | '、' | '？' | '！' }
 
-// A sign such as "#" would hide the mark that ended the word, so it begins the next.
-fn trails_end(c: Char) -> Bool {
-  clings_to_last(c) and (punctuation.is_closer(c) or punctuation.is_sentence_punctuation(c))
+// Once a mark has ended a word, only these still join it. A sign such as "#" would hide that mark,
+// so it begins the next word.
+fn stays_with_ending_mark(c: Char) -> Bool {
+  stays_with_previous_character(c)
+    and (punctuation.is_quote_or_closing_bracket(c) or punctuation.is_sentence_punctuation(c))
 }
 
 // The dot of ".5" or ".NET" is no full stop.
@@ -97,11 +103,13 @@ fn is_dotted_word(text: Str) -> Bool {
   rest.chars.first_where(c => not is_invisible(c)) is some('0'..='9' | 'a'..='z' | 'A'..='Z')
 }
 
-fn clings_to_next(c: Char) -> Bool {
+// An opening bracket or quote is never a word by itself if a character follows it.
+fn stays_with_next_character(c: Char) -> Bool {
   unicode.category(c) is :open_punctuation | :initial_punctuation
 }
 
-fn clings_to_last(c: Char) -> Bool {
+// Other punctuation, or a modifier, doesn't begin a word after a Chinese or Japanese character.
+fn stays_with_previous_character(c: Char) -> Bool {
   unicode.category(c) is (:close_punctuation | :final_punctuation | :other_punctuation
       | :modifier_letter)
     and not is_own_word(c)
