@@ -9,13 +9,7 @@ import ./punctuation
 pub fn split_words(speaker: Speaker, text: Str) -> List<Word> {
   var words = List<Word>()
   for run in unicode.words(text) {
-    if run.chars.all(is_invisible) { continue }
-
-    parts = split_unspaced(run)
-    for at, part in parts {
-      follows_punctuation = at > 0 and punctuation.is_punctuated(parts[at - 1])
-      words.push(Word { speaker, text: part, is_attached: at > 0, follows_punctuation })
-    }
+    if not run.chars.all(is_invisible) { add_run(edit words, speaker, run, is_label: false) }
   }
 
   words
@@ -24,56 +18,82 @@ pub fn split_words(speaker: Speaker, text: Str) -> List<Word> {
 // Divides a label in the same way, but keeps even a mark that touches no word.
 pub fn split_label(speaker: Speaker, text: Str) -> List<Word> {
   var words = List<Word>()
-  for run in unicode.words(text) {
-    for at, part in split_unspaced(run) {
-      words.push(Word { speaker, text: part, is_attached: at > 0, is_label: true })
-    }
-  }
+  for run in unicode.words(text) { add_run(edit words, speaker, run, is_label: true) }
 
   words
 }
 
+// Adds the words of a run, which is text that has no whitespace.
+fn add_run(edit words: List<Word>, speaker: Speaker, run: Str, is_label: Bool) {
+  parts = split_run(run)
+  for at, part in parts {
+    follows_punctuation = at > 0 and punctuation.is_punctuated(parts[at - 1])
+    words.push(Word { speaker, text: part, is_attached: at > 0, follows_punctuation, is_label })
+  }
+}
+
 // Says whether two words would be read as one, if no space came between them.
-pub fn run_together(first: Str, second: Str) -> Bool { split_unspaced("{first}{second}").size == 1 }
+pub fn run_together(first: Str, second: Str) -> Bool { split_run("{first}{second}").size == 1 }
 
 // Chinese and Japanese have no spaces, so each character counts as a word, with its punctuation.
-// That punctuation also ends a word of any other script.
-fn split_unspaced(run: Str) -> List<Str> {
+// That punctuation also ends a word of any other script. An invisible mark has no say.
+fn split_run(run: Str) -> List<Str> {
   if run.is_ascii() { return [run] }
 
-  var parts = List<Str>(), start = 0, at = 0, last: Char? = none
-  var has_unspaced = false, has_ended = false
+  var parts = List<Str>(), start = 0, at = 0, stage = Stage.spaced, last: Char? = none
   for grapheme in unicode.graphemes(run) {
     (c, _) = grapheme.bytes.decode_char(0) else panic("a grapheme is never empty")
-    if is_invisible(c) {
-      at += grapheme.size
-      continue
+    if not is_invisible(c) {
+      if last is some(previous) and begins_word(stage, previous, c, run[at..]) {
+        parts.push(run[start..at])
+        start = at
+        stage = first_stage(stage, c)
+      } else {
+        stage = next_stage(stage, c)
+      }
+
+      last = c
     }
 
-    is_unspaced = is_own_word(c) or (has_unspaced and is_wave(c))
-    begins_word = match last {
-      none => false
-      some(mark) if has_ended =>
-        not stays_with_ending_mark(c) or (is_word_ending_mark(mark) and is_dotted_word(run[at..]))
-      some(before) => (has_unspaced or is_unspaced)
-        and not (stays_with_next_character(before) or stays_with_previous_character(c))
-    }
-
-    if begins_word {
-      parts.push(run[start..at])
-      (start, has_unspaced, has_ended) = (at, false, false)
-    }
-
-    has_unspaced = has_unspaced or is_unspaced
-    has_ended = has_ended
-      or is_word_ending_mark(c)
-      or (has_unspaced and punctuation.is_sentence_ending_mark(c))
-    last = c
     at += grapheme.size
   }
 
   parts.push(run[start..])
   parts
+}
+
+// What the word that's being read has so far.
+type Stage =
+  | spaced          // It has no Chinese or Japanese character, as in "Go".
+  | unspaced        // It has one, as in "好".
+  | spaced_ended    // A mark has ended it, as in "Go、".
+  | unspaced_ended  // A mark has ended it, as in "好。".
+
+// Says whether `c`, which `rest` begins with, is the start of another word.
+fn begins_word(stage: Stage, previous: Char, c: Char, rest: Str) -> Bool {
+  match stage {
+    :spaced => is_own_word(c) and not stay_together(previous, c)
+    :unspaced => not stay_together(previous, c)
+    :spaced_ended | :unspaced_ended =>
+      not stays_with_ending_mark(c) or (is_word_ending_mark(previous) and is_dotted_word(rest))
+  }
+}
+
+// The stage of a word that begins with `c`, given that of the word before it.
+fn first_stage(before: Stage, c: Char) -> Stage {
+  is_length_mark = is_wave(c) and before is (:unspaced | :unspaced_ended)
+  if is_length_mark { :unspaced } else { next_stage(:spaced, c) }
+}
+
+// The stage of a word once `c` has joined it. Any script's full stop ends a Chinese or Japanese
+// word, but one in another word may be the dot of "example.com".
+fn next_stage(stage: Stage, c: Char) -> Stage {
+  match stage {
+    :spaced if is_own_word(c) => :unspaced
+    :spaced if is_word_ending_mark(c) => :spaced_ended
+    :unspaced if is_word_ending_mark(c) or punctuation.is_sentence_ending_mark(c) => :unspaced_ended
+    else => stage
+  }
 }
 
 // Each Chinese or Japanese character is a word. Unicode gives no one script to "ー", to some marks
@@ -101,6 +121,10 @@ fn stays_with_ending_mark(c: Char) -> Bool {
 fn is_dotted_word(text: Str) -> Bool {
   rest = text.strip_prefix(".") else return false
   rest.chars.first_where(c => not is_invisible(c)) is some('0'..='9' | 'a'..='z' | 'A'..='Z')
+}
+
+fn stay_together(first: Char, second: Char) -> Bool {
+  stays_with_next_character(first) or stays_with_previous_character(second)
 }
 
 // An opening bracket or quote is never a word by itself if a character follows it.

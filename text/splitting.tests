@@ -50,3 +50,8 @@ test "a sentence may end inside quotes" {
   expect words_of("no. “no?” no… 了。").all(word => word.ends_sentence())
   expect not words_of("no no, 1.5 ”").any(word => word.ends_sentence())
 }
+
+test "a wave after a Japanese word is a word too, even if a mark comes between them" {
+  expect words_of("ね。〜a").map(word => word.text) == ["ね。", "〜", "a"]
+  expect words_of("Go。〜a").map(word => word.text) == ["Go。", "〜a"]
+}
