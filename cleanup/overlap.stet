@@ -26,22 +26,18 @@ pub data TrimmedCue {
 
 pub fn remove(cues: [Cue], reach: Reach) -> List<TrimmedCue> {
   claim result.size == cues.size
-  claim every at, cue in result { cue.words == remaining(cues[at].words, cue.dropped) }
+  claim every at, cue in result { is_trimmed(cues, at, cue, reach) }
   claim every at, cue in result { drops_only_overlap(cues, at, cue.dropped, reach) }
 
   // All of the overlap is dropped, so the words that are kept are fixed by the cues and the reach.
-  claim every at, cue in result { drops_all_overlap(cues, at, cue.dropped, reach) }
   claim result.flat_map(cue => cue.words) == kept_words(cues, reach)
-  claim every at, cue in result { is_trimmed(cues, at, cue, reach) }
 
   var trimmed = List<TrimmedCue>(), latest = Map<Speaker, Appearance>()
-  for at, cue in cues {
+  for at in 0..cues.size {
     invariant trimmed.size == at and is_history(latest, cues, at)
 
-    (dropped, withdrawn) = count_overlaps(cues, at, edit latest, reach)
-    words = without_first(cue.words, dropped)
-    proof remaining_are_new(cues, at, cue.words, dropped, reach)
-    trimmed.push(TrimmedCue { start: cue.start, end: cue.end, words, dropped, withdrawn })
+    trimmed.push(trim(cues, at, latest, reach))
+    record_latest(edit latest, cues, at)
   }
 
   trimmed
@@ -50,25 +46,19 @@ pub fn remove(cues: [Cue], reach: Reach) -> List<TrimmedCue> {
 // What one cue shows of one speaker.
 type Appearance { cue: Size, words: List<Word> }
 
-// Counts the words that each speaker repeats in a cue, finds those that they withdraw, and records
-// it as their latest.
-fn count_overlaps(
-  cues: [Cue],
-  at: Size,
-  edit latest: Map<Speaker, Appearance>,
-  reach: Reach,
-) -> (Map<Speaker, Size>, Map<Speaker, List<Word>>) {
+// Matches each speaker in a cue against their latest, and takes out the words that they repeat.
+fn trim(cues: [Cue], at: Size, latest: Map<Speaker, Appearance>, reach: Reach) -> TrimmedCue {
   require at < cues.size
   proved require is_history(latest, cues, at)
-  claim is_history(latest, cues, at + 1)
-  claim drops_only_overlap(cues, at, result.0, reach)
-  claim drops_all_overlap(cues, at, result.0, reach)
-  claim finds_revisions(cues, at, result.1, reach)
+  claim is_trimmed(cues, at, result, reach)
+  claim drops_only_overlap(cues, at, result.dropped, reach)
+  claim result.words == new_words(cues, at, cues[at].words, reach)
 
+  cue = cues[at]
   var dropped = Map<Speaker, Size>(), withdrawn = Map<Speaker, List<Word>>()
   scrolled = scrolled_size(cues, at)
   max_revised = if scrolled > 0 { 0 } else { reach.max_revised }
-  top = if scrolled > 0 { cues[at].words[..scrolled] } else { cues[at].words[..] }
+  top = if scrolled > 0 { cue.words[..scrolled] } else { cue.words[..] }
   repeatable = top.group_by(word => word.speaker)
   for speaker, words in repeatable {
     invariant every other: Speaker {
@@ -83,17 +73,23 @@ fn count_overlaps(
 
     if latest.get(speaker) is some(last) and adjoins(cues, last.cue, at, reach.max_gap) {
       prove last.words == adjoining_words(cues, at, speaker, reach.max_gap)
-      var count = overlap_size(last.words, words)
-      if count == 0 and revision.find(last.words, words, max_revised) is some(size) {
-        kept = last.words.size - size
-        withdrawn[speaker] = last.words[kept..]
-        count = overlap_size(last.words[..kept], words)
-      }
-
-      prove repeats_end(cues, last.cue, at, speaker, count, reach)
-      if count > 0 { dropped[speaker] = count }
+      found = find_match(last.words, words, max_revised)
+      prove repeats_end(cues, last.cue, at, speaker, found.repeated, reach)
+      if found.repeated > 0 { dropped[speaker] = found.repeated }
+      if found.withdrawn > 0 { withdrawn[speaker] = last.words.last_items(found.withdrawn) }
     }
   }
+
+  proof remaining_are_new(cues, at, cue.words, dropped, reach)
+  words = without_first(cue.words, dropped)
+  TrimmedCue { start: cue.start, end: cue.end, words, dropped, withdrawn }
+}
+
+// Records a cue as the latest of everyone who speaks in it.
+fn record_latest(edit latest: Map<Speaker, Appearance>, cues: [Cue], at: Size) {
+  require at < cues.size
+  proved require is_history(latest, cues, at)
+  claim is_history(latest, cues, at + 1)
 
   voices = cues[at].words.group_by(word => word.speaker)
   prove every speaker: Speaker { voices.has(speaker) == speaks(cues[at], speaker) }
@@ -104,8 +100,6 @@ fn count_overlaps(
 
     latest[speaker] = Appearance { cue: at, words }
   }
-
-  (dropped, withdrawn)
 }
 
 // A cue has scrolled if it begins with the end of the one before, speakers and all. So when
@@ -128,6 +122,35 @@ const longest_flicker: Millis = 100
 fn adjoins(cues: [Cue], earlier: Size, later: Size, max_gap: Millis) -> Bool {
   gap = cues[later].start - cues[earlier].end
   if later - earlier == 1 { gap <= max_gap } else { gap <= min(max_gap, longest_flicker) }
+}
+
+// How a speaker's later words carry on from their earlier ones. Once the last `withdrawn` of those
+// are off, they end with the first `repeated` of the later.
+type Match { repeated: Size, withdrawn: Size = 0 }
+
+// A revision is only looked for if nothing is repeated without one.
+fn find_match(earlier: [Word], later: [Word], max_revised: Int) -> Match {
+  spec kept = earlier[..earlier.size - result.withdrawn]
+  claim result.withdrawn
+    == if matched_count(earlier, later) > 0 {
+      0
+    } else {
+      revision.fewest_withdrawn(earlier, later, max_revised)
+    }
+
+  claim result.repeated == matched_count(kept, later)
+  claim seam.overlaps(
+    kept.map(word => spelling.match_key(word.text)),
+    later.map(word => spelling.match_key(word.text)),
+    result.repeated,
+  )
+
+  repeated = overlap_size(earlier, later)
+  if repeated == 0 and revision.find(earlier, later, max_revised) is some(withdrawn) {
+    return Match { repeated: overlap_size(earlier[..earlier.size - withdrawn], later), withdrawn }
+  }
+
+  Match { repeated }
 }
 
 fn overlap_size(earlier: [Word], later: [Word]) -> Size {
