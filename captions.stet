@@ -1,6 +1,6 @@
 // Turns rolling WebVTT meeting captions into steady ones, divided by speaker.
 
-import ./cleanup/corrections
+import ./cleanup/corrections { CorrectedCue }
 import ./cleanup/deadlines
 import ./cleanup/labels
 import ./cleanup/layout { Caption, Limits }
@@ -98,7 +98,7 @@ export fn clean(file: [u8], options: Options) -> Cleaned fails ReadError {
   backward_cues = cues.count(cue => cue.end < cue.start)
   cues.retain(cue => not cue.words.is_empty())
 
-  var trimmed = overlap.remove(cues, reach_of(options))
+  trimmed = overlap.remove(cues, reach_of(options))
   proof sizes_add_up(trimmed)
   dropped_words = cues.sum(cue => cue.words.size) - trimmed.sum(cue => cue.words.size)
   revisions = revision_list.list_revisions(trimmed)
@@ -109,10 +109,9 @@ export fn clean(file: [u8], options: Options) -> Cleaned fails ReadError {
     revision_list.quotes_the_source(cues, trimmed, speaker, reach_of(options))
   }
 
-  corrections.apply(cues, edit trimmed, reach_of(options))
-
+  corrected = corrections.apply(cues, trimmed, reach_of(options))
   limits = Limits { line_length: options.max_line_length, lines: options.max_lines }
-  captions = steady_captions(trimmed, limits, options)
+  captions = steady_captions(corrected, limits, options)
 
   Cleaned {
     vtt: writer.write(captions),
@@ -174,7 +173,7 @@ proof fn sizes_add_up(cues: [TrimmedCue]) {
   claim cues.flat_map(cue => cue.words).size == cues.sum(cue => cue.words.size)
 }
 
-fn steady_captions(cues: [TrimmedCue], limits: Limits, options: Options) -> List<Caption> {
+fn steady_captions(cues: [CorrectedCue], limits: Limits, options: Options) -> List<Caption> {
   require every cue in cues {
     every word in cue.words { not word.is_label }
   }

@@ -5,29 +5,53 @@
 
 part accounting
 
-import /speech { Cue, Speaker, Word }
+import /speech { Cue, Millis, Speaker, Word }
 import ./overlap { Reach, TrimmedCue, repeated_count, said_by, speaks, withdrawn_words }
 import ./spelling
 
-// Gives each word its last spelling, and leaves the cues as if none had shown a withdrawn word,
-// even as a repeat. `trimmed` is what `overlap.remove` made of the cues.
-pub fn apply(cues: [Cue], edit trimmed: List<TrimmedCue>, reach: Reach) {
+// A cue's new words in their last spellings, as if no cue had shown a withdrawn word.
+pub data CorrectedCue {
+  start: Millis,
+  end: Millis,
+  words: List<Word>,
+
+  // How many of each speaker's earlier words it keeps on screen. A repeat that's withdrawn later
+  // doesn't count, so it gives no word more time. Nobody is listed with 0.
+  standing_repeats: Map<Speaker, Size>,
+}
+
+// `trimmed` is what `overlap.remove` made of the cues.
+pub fn apply(cues: [Cue], take trimmed: List<TrimmedCue>, reach: Reach) -> List<CorrectedCue> {
   require trimmed.size == cues.size
   proved require every at, cue in trimmed { overlap.is_trimmed(cues, at, cue, reach) }
   proved require trimmed.flat_map(cue => cue.words) == overlap.kept_words(cues, reach)
-  claim trimmed.flat_map(cue => cue.words) == written_words(cues, reach)
+  claim result.flat_map(cue => cue.words) == written_words(cues, reach)
 
-  if reach.max_revised == 0 { return }
+  if reach.max_revised == 0 { return uncorrected(trimmed) }
 
-  var sequels = Map<Speaker, Sequel>()
-  for at in reverse 0..cues.size {
+  var corrected = List<CorrectedCue>(), sequels = Map<Speaker, Sequel>()
+  while trimmed.pop() is some(cue) {
     // All that the later cues do to a speaker's words is in that speaker's one sequel.
-    invariant every speaker: Speaker { is_sequel(sequels, cues, at, speaker, reach) }
+    invariant every speaker: Speaker { is_sequel(sequels, cues, trimmed.size, speaker, reach) }
+    decreases trimmed.size
 
-    trimmed[at] = correct(cues, at, trimmed[at], edit sequels, reach)
+    corrected.push(correct(cues, trimmed.size, cue, edit sequels, reach))
   }
 
-  proof join_corrected(cues, trimmed, reach)
+  corrected.reverse()
+  proof join_corrected(cues, corrected, reach)
+  corrected
+}
+
+// With no corrections, every word is as it first came, and every repeat stands.
+fn uncorrected(take trimmed: List<TrimmedCue>) -> List<CorrectedCue> {
+  var corrected = List<CorrectedCue>()
+  for cue in take trimmed {
+    TrimmedCue { start, end, words, dropped, .. } = take cue
+    corrected.push(CorrectedCue { start, end, words, standing_repeats: dropped })
+  }
+
+  corrected
 }
 
 // All the words that a reader is given, in order.
@@ -102,13 +126,13 @@ fn correct(
   cue: TrimmedCue,
   edit sequels: Map<Speaker, Sequel>,
   reach: Reach,
-) -> TrimmedCue {
+) -> CorrectedCue {
   proved require overlap.is_trimmed(cues, at, cue, reach)
   proved require every speaker: Speaker { is_sequel(sequels, cues, at + 1, speaker, reach) }
   claim every speaker: Speaker { is_sequel(sequels, cues, at, speaker, reach) }
   claim result.words == corrected_words(cues, at, cues[at].words, reach)
 
-  var spellings = Map<Speaker, List<Text>>(), dropped = Map<Speaker, Size>()
+  var spellings = Map<Speaker, List<Text>>(), standing_repeats = Map<Speaker, Size>()
   voices = cues[at].words.group_by(word => word.speaker)
   prove every speaker: Speaker { voices.has(speaker) == speaks(cues[at], speaker) }
   for speaker, words in voices {
@@ -134,12 +158,13 @@ fn correct(
 
     // Some of the repeats may have been withdrawn since, along with all of the new words.
     spellings[speaker] = texts.split_off(min(repeated, texts.size))
-    if not texts.is_empty() { dropped[speaker] = texts.size }
+    if not texts.is_empty() { standing_repeats[speaker] = texts.size }
     sequels[speaker] = Sequel { replaced: repeated + withdrawn, texts }
   }
 
   proof respelled_are_corrected(cues, at, cues[at].words, cue.dropped, spellings, reach)
-  TrimmedCue { ..cue, words: respell(cue.words, spellings), dropped }
+  words = respell(cue.words, spellings)
+  CorrectedCue { start: cue.start, end: cue.end, words, standing_repeats }
 }
 
 // Gives each speaker's words their spellings, in order. Those that are left over were withdrawn.
@@ -211,14 +236,14 @@ proof fn remaining_size(words: [Word], dropped: Map<Speaker, Size>, speaker: Spe
     == max(0, said_by(words, speaker).size - (dropped.get(speaker) else 0))
 }
 
-proof fn join_corrected(cues: [Cue], trimmed: [TrimmedCue], reach: Reach) {
-  require trimmed.size <= cues.size
-  require every at, cue in trimmed {
+proof fn join_corrected(cues: [Cue], corrected: [CorrectedCue], reach: Reach) {
+  require corrected.size <= cues.size
+  require every at, cue in corrected {
     cue.words == corrected_words(cues, at, cues[at].words, reach)
   }
 
-  claim trimmed.flat_map(cue => cue.words)
-    == range_list(0, trimmed.size).flat_map(at => corrected_words(cues, at, cues[at].words, reach))
+  claim corrected.flat_map(cue => cue.words) == range_list(0, corrected.size)
+    .flat_map(at => corrected_words(cues, at, cues[at].words, reach))
 
-  if not trimmed.is_empty() { join_corrected(cues, trimmed[..trimmed.size - 1], reach) }
+  if not corrected.is_empty() { join_corrected(cues, corrected[..corrected.size - 1], reach) }
 }

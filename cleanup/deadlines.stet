@@ -1,8 +1,8 @@
 // Works out how soon and how late a caption may start, from when the source showed its words.
 
 import /speech { Millis, Speaker }
+import ./corrections { CorrectedCue }
 import ./layout { Caption }
-import ./overlap { TrimmedCue }
 
 // A caption may start at any time in its first word's window.
 pub data Window { opens: Millis, closes: Millis } where 0 <= opens <= closes
@@ -12,7 +12,7 @@ const grace: Millis = 2000
 
 // Returns a window for each caption, where the captions hold the cues' new words. One that's all
 // label has the window of the word that follows it.
-pub fn caption_windows(captions: [Caption], cues: [TrimmedCue]) -> List<Window> {
+pub fn caption_windows(captions: [Caption], cues: [CorrectedCue]) -> List<Window> {
   claim result.size == captions.size
 
   by_word = word_windows(cues)
@@ -27,13 +27,13 @@ pub fn caption_windows(captions: [Caption], cues: [TrimmedCue]) -> List<Window> 
 
 // Returns a window for each new word. It opens when the word appears, and closes a little after
 // that word and all those before it have left the screen. A word stays there while cues repeat it.
-fn word_windows(cues: [TrimmedCue]) -> List<Window> {
+fn word_windows(cues: [CorrectedCue]) -> List<Window> {
   var windows = List<Window>(), positions = Map<Speaker, List<Size>>()
   for cue in cues {
     closes = max(cue.start, cue.end) + grace
 
     // The last loop passes this on from the first word that's repeated to the others.
-    for speaker, count in cue.dropped {
+    for speaker, count in cue.standing_repeats {
       own = positions.get(speaker) else panic("only what was said is repeated")
       edit first = windows[own[own.size - count]]
       first.closes = max(first.closes, closes)

@@ -1,10 +1,8 @@
 import /speech { Cue }
-import ./samples { cue, default_reach }
+import ./samples { corrected, cue }
 
 fn spans(cues: [Cue]) -> Text {
-  word_windows(overlap.remove(cues, default_reach))
-    .map(window => "{window.opens}-{window.closes}")
-    .join(" ")
+  word_windows(corrected(cues)).map(window => "{window.opens}-{window.closes}").join(" ")
 }
 
 test "a window runs from its cue's start until two seconds after its end" {

@@ -1,10 +1,9 @@
 import unicode
-import ./overlap
-import ./samples { cue, default_reach }
+import ./samples { corrected, cue }
 
 // Marks each word of a label with "*".
 fn with_labels(text: Str) -> Text {
-  add(timing.time_words(overlap.remove([cue(0, 900, text)], default_reach)))
+  add(timing.time_words(corrected([cue(0, 900, text)])))
     .map(
       timed => "{if timed.word.is_label { "*" } else { "" }}{timed.word.text} {timed.start}-{timed.end}"
     )

@@ -1,9 +1,8 @@
 import /speech { Cue }
-import ./overlap
-import ./samples { cue, default_reach }
+import ./samples { corrected, cue }
 
 fn captions_of(cues: [Cue], line_length: Int) -> List<Caption> {
-  lay_out(timing.time_words(overlap.remove(cues, default_reach)), Limits { line_length, lines: 2 })
+  lay_out(timing.time_words(corrected(cues)), Limits { line_length, lines: 2 })
 }
 
 // Shows a line break as "/", and a new caption as "|".

@@ -1,14 +1,14 @@
 // Estimates when each word was said, from the cue that first showed it.
 
 import /speech { Cue, Millis, Speaker, Word }
-import ./overlap { TrimmedCue }
+import ./corrections { CorrectedCue }
 
 pub data TimedWord { word: Word, start: Millis, end: Millis }
 
 // A cue that lasts longer than this for each word has been left up through a silence.
 const slowest_word: Millis = 1000
 
-pub fn time_words(cues: [TrimmedCue]) -> List<TimedWord> {
+pub fn time_words(cues: [CorrectedCue]) -> List<TimedWord> {
   claim untimed(result) == cues.flat_map(cue => cue.words)
 
   bursts = gather_bursts(cues)
@@ -22,7 +22,7 @@ pub fn time_words(cues: [TrimmedCue]) -> List<TimedWord> {
 pub spec fn untimed(words: [TimedWord]) -> [Word] { words.map(timed => timed.word) }
 
 // A burst is the new words that appeared at one moment. It lasts until they're no longer shown.
-fn gather_bursts(cues: [TrimmedCue]) -> List<Cue> {
+fn gather_bursts(cues: [CorrectedCue]) -> List<Cue> {
   claim result.flat_map(burst => burst.words) == cues.flat_map(cue => cue.words)
 
   var bursts = List<Cue>()
@@ -31,7 +31,7 @@ fn gather_bursts(cues: [TrimmedCue]) -> List<Cue> {
   bursts
 }
 
-fn add_cue(edit bursts: List<Cue>, cue: TrimmedCue) {
+fn add_cue(edit bursts: List<Cue>, cue: CorrectedCue) {
   claim bursts.flat_map(burst => burst.words)
     == (old bursts).flat_map(burst => burst.words) + cue.words
 
@@ -48,12 +48,12 @@ fn add_cue(edit bursts: List<Cue>, cue: TrimmedCue) {
 }
 
 // Adjusts a burst for the cue that follows it. Returns true if it took that cue's words.
-fn follow(edit burst: Cue, cue: TrimmedCue) -> Bool {
+fn follow(edit burst: Cue, cue: CorrectedCue) -> Bool {
   claim burst.words == if result { old burst.words + cue.words } else { old burst.words }
 
   speaker = burst.words[burst.words.size - 1].speaker
   goes_on = cue.words.first()?.speaker == speaker
-  only_repeats = cue.words.is_empty() and cue.dropped.has(speaker)
+  only_repeats = cue.words.is_empty() and cue.standing_repeats.has(speaker)
 
   if only_repeats or (goes_on and cue.start == burst.start) {
     burst.words.extend(cue.words)

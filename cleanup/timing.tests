@@ -1,7 +1,7 @@
-import ./samples { cue, default_reach }
+import ./samples { corrected, cue }
 
 fn times(cues: [Cue]) -> Text {
-  words = time_words(overlap.remove(cues, default_reach))
+  words = time_words(corrected(cues))
   words.map(timed => "{timed.word.text}:{timed.start}-{timed.end}").join(" ")
 }
 
