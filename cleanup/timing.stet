@@ -1,6 +1,6 @@
 // Estimates when each word was said, from the cue that first showed it.
 
-import /speech { Cue, Millis, Speaker, Word }
+import /speech { Millis, Speaker, Word }
 import ./corrections { CorrectedCue }
 
 pub data TimedWord { word: Word, start: Millis, end: Millis }
@@ -21,47 +21,43 @@ pub fn time_words(cues: [CorrectedCue]) -> List<TimedWord> {
 
 pub spec fn untimed(words: [TimedWord]) -> [Word] { words.map(timed => timed.word) }
 
-// A burst is the new words that appeared at one moment. It lasts until they're no longer shown.
-fn gather_bursts(cues: [CorrectedCue]) -> List<Cue> {
+// The new words that appeared at one moment, of which there's at least one. It lasts until they're
+// no longer shown.
+type Burst { start: Millis, end: Millis, words: List<Word> }
+
+fn gather_bursts(cues: [CorrectedCue]) -> List<Burst> {
   claim result.flat_map(burst => burst.words) == cues.flat_map(cue => cue.words)
 
-  var bursts = List<Cue>()
+  var bursts = List<Burst>()
   for cue in cues { add_cue(edit bursts, cue) }
 
   bursts
 }
 
-fn add_cue(edit bursts: List<Cue>, cue: CorrectedCue) {
+// Merges a cue into the last burst, or else begins another with its new words.
+fn add_cue(edit bursts: List<Burst>, cue: CorrectedCue) {
   claim bursts.flat_map(burst => burst.words)
     == (old bursts).flat_map(burst => burst.words) + cue.words
 
-  if bursts.pop() is some(popped) {
-    var last = popped
-    is_absorbed = follow(edit last, cue)
-    bursts.push(last)
-    if is_absorbed { return }
-  }
-
-  if not cue.words.is_empty() {
-    bursts.push(Cue { start: cue.start, end: cue.end, words: cue.words })
+  if bursts.last() is some(last) and last.is_continued_by(cue) {
+    bursts[bursts.size - 1].merge(cue)
+  } else if not cue.words.is_empty() {
+    bursts.push(Burst { start: cue.start, end: cue.end, words: cue.words })
   }
 }
 
-// Adjusts a burst for the cue that follows it. Returns true if it took that cue's words.
-fn follow(edit burst: Cue, cue: CorrectedCue) -> Bool {
-  claim burst.words == if result { old burst.words + cue.words } else { old burst.words }
+// The cue only keeps the last speaker's words up, or has more of theirs from the same moment.
+fn Burst.is_continued_by(self, cue: CorrectedCue) -> Bool {
+  speaker = @words[@words.size - 1].speaker
+  first = cue.words.first() else return cue.standing_repeats.has(speaker)
+  first.speaker == speaker and cue.start == @start
+}
 
-  speaker = burst.words[burst.words.size - 1].speaker
-  goes_on = cue.words.first()?.speaker == speaker
-  only_repeats = cue.words.is_empty() and cue.standing_repeats.has(speaker)
+fn Burst.merge(edit self, cue: CorrectedCue) {
+  claim @words == old @words + cue.words
 
-  if only_repeats or (goes_on and cue.start == burst.start) {
-    burst.words.extend(cue.words)
-    burst.end = max(burst.end, cue.end)
-    return true
-  }
-
-  false
+  @words.extend(cue.words)
+  @end = max(@end, cue.end)
 }
 
 // When a burst's words have all been said, and when its last word comes down.
@@ -70,7 +66,7 @@ type Ending { said: Millis, shown: Millis }
 // Words are over once their speaker goes on, even if others spoke in between. If they kept all of
 // their cue's time, the speaker's next words would wait for them, and fall further behind each
 // time.
-fn find_endings(bursts: [Cue]) -> List<Ending> {
+fn find_endings(bursts: [Burst]) -> List<Ending> {
   var endings = List<Ending>(), next_starts = Map<Speaker, Millis>()
   for burst in reverse bursts {
     ends = burst.words.map(word => match next_starts.get(word.speaker) {
@@ -87,7 +83,7 @@ fn find_endings(bursts: [Cue]) -> List<Ending> {
 }
 
 // Shares a burst's time evenly among its words. Any silence at its end goes to the last.
-fn spread(burst: Cue, ending: Ending) -> List<TimedWord> {
+fn spread(burst: Burst, ending: Ending) -> List<TimedWord> {
   claim untimed(result) == burst.words
 
   count = burst.words.size

@@ -1,3 +1,4 @@
+import /speech { Cue }
 import ./samples { corrected, cue }
 
 fn times(cues: [Cue]) -> Text {
