@@ -110,8 +110,7 @@ export fn clean(file: [u8], options: Options) -> Cleaned fails ReadError {
   }
 
   corrected = corrections.apply(cues, trimmed, reach_of(options))
-  limits = Limits { line_length: options.max_line_length, lines: options.max_lines }
-  captions = steady_captions(corrected, limits, options)
+  captions = steady_captions(corrected, options)
 
   Cleaned {
     vtt: writer.write(captions),
@@ -128,6 +127,10 @@ fn reach_of(options: Options) -> Reach {
   claim result.max_gap == options.max_gap_ms and result.max_revised == options.max_revised_words
 
   Reach { max_gap: options.max_gap_ms, max_revised: options.max_revised_words }
+}
+
+fn limits_of(options: Options) -> Limits {
+  Limits { line_length: options.max_line_length, lines: options.max_lines }
 }
 
 // The rules pass over a cue with no words, as if it weren't in the file.
@@ -148,7 +151,7 @@ spec fn keep_the_rules(captions: [Caption], cues: [Cue], options: Options) -> Bo
 // nothing else.
 spec fn shows_just(captions: [Caption], said: [Word], options: Options) -> Bool {
   shown = layout.shown_words(captions)
-  spaced = spacing.spaced(said, options.max_revised_words > 0)
+  spaced = spacing.spaced(said, reach_of(options))
   shown == (if options.show_names { labels.labelled(spaced) } else { spaced })
     and labels.keeps_the_speech(shown, said)
     and labels.names_who_follows(shown)
@@ -173,7 +176,7 @@ proof fn sizes_add_up(cues: [TrimmedCue]) {
   claim cues.flat_map(cue => cue.words).size == cues.sum(cue => cue.words.size)
 }
 
-fn steady_captions(cues: [CorrectedCue], limits: Limits, options: Options) -> List<Caption> {
+fn steady_captions(cues: [CorrectedCue], options: Options) -> List<Caption> {
   require every cue in cues {
     every word in cue.words { not word.is_label }
   }
@@ -182,15 +185,15 @@ fn steady_captions(cues: [CorrectedCue], limits: Limits, options: Options) -> Li
   claim shows_just(result, cues.flat_map(cue => cue.words), options)
   claim every caption in result { layout.has_one_voice(caption) }
 
-  claim every caption in result { layout.fits(caption.lines, limits) }
+  claim every caption in result { layout.fits(caption.lines, limits_of(options)) }
   claim schedule.is_playable(result)
 
   var words = timing.time_words(cues)
-  spacing.keep_apart(edit words, has_last_spellings: options.max_revised_words > 0)
+  spacing.keep_apart(edit words, reach_of(options))
   proof labels.labels_do_no_harm(timing.untimed(words))
   if options.show_names { words = labels.add(words) }
 
-  var captions = layout.lay_out(words, limits)
+  var captions = layout.lay_out(words, limits_of(options))
   windows = deadlines.caption_windows(captions, cues)
   schedule.settle(edit captions, windows)
   captions

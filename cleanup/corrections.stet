@@ -27,7 +27,7 @@ pub fn apply(cues: [Cue], take trimmed: List<TrimmedCue>, reach: Reach) -> List<
   proved require trimmed.flat_map(cue => cue.words) == overlap.kept_words(cues, reach)
   claim result.flat_map(cue => cue.words) == written_words(cues, reach)
 
-  if reach.max_revised == 0 { return uncorrected(trimmed) }
+  if not reach.follows_corrections() { return uncorrected(trimmed) }
 
   var corrected = List<CorrectedCue>(), sequels = Map<Speaker, Sequel>()
   while trimmed.pop() is some(cue) {

@@ -15,6 +15,10 @@ import ./spelling
 // How far back a cue reaches: across what gap, and past how many of a speaker's last words.
 pub data Reach { max_gap: Millis, max_revised: Int }
 
+// If so, words may be withdrawn, and each has its last spelling. The specifications test
+// `max_revised` for themselves, so that they check this too.
+pub fn Reach.follows_corrections(self) -> Bool { @max_revised != 0 }
+
 // A cue with only its new words.
 pub data TrimmedCue {
   start: Millis,

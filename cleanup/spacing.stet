@@ -6,28 +6,30 @@
 import /speech { Word }
 import /text/punctuation
 import /text/splitting
+import ./overlap { Reach }
 import ./timing { TimedWord, untimed }
 
-// If the words have their last spellings, a mark that's gone was taken back, and wasn't just late.
-pub fn keep_apart(edit words: List<TimedWord>, has_last_spellings: Bool) {
-  claim untimed(words) == spaced(untimed(old words), has_last_spellings)
+pub fn keep_apart(edit words: List<TimedWord>, reach: Reach) {
+  claim untimed(words) == spaced(untimed(old words), reach)
 
   for at in 1..words.size {
-    if needs_space(words[at - 1].word, words[at].word, has_last_spellings) {
-      words[at].word.is_attached = false
-    }
+    if needs_space(words[at - 1].word, words[at].word, reach) { words[at].word.is_attached = false }
   }
 }
 
-fn needs_space(previous: Word, word: Word, has_last_spellings: Bool) -> Bool {
+fn needs_space(previous: Word, word: Word, reach: Reach) -> Bool {
   if not word.follows_punctuation { return false }
-  if not has_last_spellings and not punctuation.is_punctuated(previous.text) { return true }
+
+  // If corrections are followed, a mark that's gone was taken back, and wasn't just late.
+  if not reach.follows_corrections() and not punctuation.is_punctuated(previous.text) {
+    return true
+  }
 
   splitting.run_together(previous.text, word.text)
 }
 
 // The same words, with a space wherever one stands in for punctuation.
-pub spec fn spaced(words: [Word], has_last_spellings: Bool) -> [Word] {
+pub spec fn spaced(words: [Word], reach: Reach) -> [Word] {
   // Nothing changes what a word says, or who said it.
   claim result.map(word => (word.speaker, word.text))
     == words.map(word => (word.speaker, word.text))
@@ -37,7 +39,6 @@ pub spec fn spaced(words: [Word], has_last_spellings: Bool) -> [Word] {
   gains_space = last.follows_punctuation
     and before.last() is some(previous)
     and (splitting.run_together(previous.text, last.text)
-      or not (has_last_spellings or punctuation.is_punctuated(previous.text)))
-  spaced(before, has_last_spellings)
-    + [Word { ..last, is_attached: last.is_attached and not gains_space }]
+      or (reach.max_revised == 0 and not punctuation.is_punctuated(previous.text)))
+  spaced(before, reach) + [Word { ..last, is_attached: last.is_attached and not gains_space }]
 }
