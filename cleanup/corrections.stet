@@ -33,6 +33,12 @@ pub fn apply(cues: [Cue], take trimmed: List<TrimmedCue>, reach: Reach) -> List<
   while trimmed.pop() is some(cue) {
     // All that the later cues do to a speaker's words is in that speaker's one sequel.
     invariant every speaker: Speaker { is_sequel(sequels, cues, trimmed.size, speaker, reach) }
+    invariant trimmed.size + corrected.size == cues.size
+    invariant every at, earlier in trimmed { overlap.is_trimmed(cues, at, earlier, reach) }
+    invariant every back, later in corrected {
+      is_corrected(cues, cues.size - 1 - back, later, reach)
+    }
+
     decreases trimmed.size
 
     corrected.push(correct(cues, trimmed.size, cue, edit sequels, reach))
@@ -45,6 +51,8 @@ pub fn apply(cues: [Cue], take trimmed: List<TrimmedCue>, reach: Reach) -> List<
 
 // With no corrections, every word is as it first came, and every repeat stands.
 fn uncorrected(take trimmed: List<TrimmedCue>) -> List<CorrectedCue> {
+  claim result.flat_map(cue => cue.words) == (old trimmed).flat_map(cue => cue.words)
+
   var corrected = List<CorrectedCue>()
   for cue in take trimmed {
     TrimmedCue { start, end, words, dropped, .. } = take cue
@@ -59,6 +67,10 @@ pub spec fn written_words(cues: [Cue], reach: Reach) -> [Word] {
   if reach.max_revised == 0 { return overlap.kept_words(cues, reach) }
 
   range_list(0, cues.size).flat_map(at => corrected_words(cues, at, cues[at].words, reach))
+}
+
+spec fn is_corrected(cues: [Cue], at: Int, cue: CorrectedCue, reach: Reach) -> Bool {
+  0 <= at < cues.size and cue.words == corrected_words(cues, at, cues[at].words, reach)
 }
 
 // Those of `words` that are neither repeats nor withdrawn, in their last spellings, where `words`
