@@ -96,7 +96,6 @@ fn record_latest(edit latest: Map<Speaker, Appearance>, cues: [Cue], at: Size) {
   claim is_history(latest, cues, at + 1)
 
   voices = cues[at].words.group_by(word => word.speaker)
-  prove every speaker: Speaker { voices.has(speaker) == speaks(cues[at], speaker) }
   for speaker, words in voices {
     invariant every other: Speaker {
       is_up_to_date(latest, cues, if _rest.has(other) { at } else { at + 1 }, other)
