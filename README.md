@@ -1,9 +1,11 @@
 # Meeting Caption Cleanup
 
-A library, written in Stet for Go programs, that turns rolling WebVTT meeting captions into steady ones. It drops the words that each cue repeats from the last, rebuilds each person's turns, writes new cues within line limits, and lists the passages that are too fast to read. It can also follow a live recognizer's corrections, and show who is speaking. It only works on the bytes that you pass it, so your service keeps the files.
+This library makes a meeting's live captions easy to read afterward, for someone who is deaf or can't play the sound. Live captions roll, so each timed block of text, called a cue, repeats part of the one before. The library reads such a WebVTT file, drops the repeated words, and writes steady captions that are divided by speaker and keep to line limits. It also returns a transcript of each person's turns, and lists the passages that are too fast to read. If you ask, it follows a speech recognizer's corrections, and shows who is speaking.
+
+It's written in Stet, for Go programs to call, and comes with a small command. It only works on the bytes that you pass it, so your service keeps the files.
 
 ## Try it
-You need Go 1.24 or later, and a C compiler for cgo.
+You need Stet, Go 1.24 or later, and a C compiler for cgo. From this folder, build the library and run the command on the example:
 
 ```sh
 stet release captions.stet --lib c -o go/lib
@@ -11,7 +13,23 @@ cd go
 go run ./cmd/steady ../examples/meeting.vtt
 ```
 
-That turns the three rolling cues of [examples/meeting.vtt](examples/meeting.vtt) into these, and says on standard error that Bob's is too fast. Put `-turns` before the file for a transcript, or `-h` for the other options.
+[examples/meeting.vtt](examples/meeting.vtt) has three rolling cues:
+
+```
+WEBVTT
+
+00:00:01.000 --> 00:00:02.000
+<v Ann Lee>Shall we ask
+
+00:00:02.000 --> 00:00:04.000
+<v Ann Lee>we ask R&amp;D to ship on Friday?
+
+00:00:04.000 --> 00:00:05.000
+<v Ann Lee>on Friday?</v>
+<v Bob>On Friday? No, no, that's too soon.</v>
+```
+
+The command prints these two in their place:
 
 ```
 WEBVTT
@@ -25,20 +43,46 @@ WEBVTT
 <v Bob>On Friday? No, no, that's too soon.</v>
 ```
 
+On standard error, it says that Bob's cue is too fast:
+
+```
+too fast (35.0 characters a second): [0:00:04] Bob: On Friday? No, no, that's too soon.
+```
+
+Put `-turns` before the file to get a transcript, or `-h` to see the other options.
+
 ## Call it from Go
-Build the library as above. In your module, run `go mod edit -require captions@v0.0.0 -replace captions=PATH/go`, where PATH is this folder, and then `import "captions"`.
+Build the library as above. In your module, run `go mod edit -require captions@v0.0.0 -replace captions=PATH/go`, where PATH is this folder. This program then cleans up the file on its standard input:
 
 ```go
-options := captions.DefaultOptions()
-options.MaxMemory = 1 << 30
+package main
 
-result, err := captions.Clean(file, options)
-if err != nil {
-	return err
-}
-fmt.Print(result.VTT)
-for _, passage := range result.FastPassages {
-	fmt.Println(passage.StartMs, passage.Speaker, passage.Text)
+import (
+	"fmt"
+	"io"
+	"log"
+	"os"
+
+	"captions"
+)
+
+func main() {
+	file, err := io.ReadAll(os.Stdin)
+	if err != nil {
+		log.Fatal(err)
+	}
+
+	options := captions.DefaultOptions()
+	options.MaxMemory = 1 << 30
+	result, err := captions.Clean(file, options)
+	if err != nil {
+		log.Fatal(err)
+	}
+
+	fmt.Print(result.VTT)
+	for _, passage := range result.FastPassages {
+		log.Printf("too fast at %d ms: %s: %s", passage.StartMs, passage.Speaker, passage.Text)
+	}
 }
 ```
 
@@ -56,7 +100,7 @@ The result also has the `Turns`, the `Revisions`, a count of `DroppedWords`, and
 
 However long people talk at once, a cue starts at most two seconds after its first word, and every word before that one, has left the source's screen. Cues are shown for less time to keep up, and those that become too fast are listed. Each needs a millisecond, so thousands at one moment can run over.
 
-A file is refused with a `*ReadError` that names the line if it isn't UTF-8 or WebVTT, or has unreadable times, a mistyped arrow such as `->` between them, or text outside any cue. The other errors are `ErrBadOptions` and `ErrTooLarge`. Goroutines may call at once. An eight-hour meeting with a cue for every word takes about a second and 140 MB.
+A file is refused with a `*ReadError` that names the line if it isn't UTF-8 or WebVTT, or has unreadable times, a mistyped arrow such as `->` between them, or text outside any cue. The other errors are `ErrBadOptions` and `ErrTooLarge`. Goroutines may call at once. An eight-hour meeting with a cue for every word takes about a second and 130 MB.
 
 ## Showing who is speaking
 Names are written in voice tags, which a browser doesn't display, so its reader can't tell who said what, or that the speaker changed. Set `ShowNames`, or the command's `-names`, if the captions will be played in a browser, or in any other player that hides voice tags. Leave it off if your player shows them itself, or if the source already has names in its text, since the reader would get each name twice.
@@ -145,50 +189,83 @@ So can the way that the words are written. Following corrections turns some of t
 
 [NOTES.md](NOTES.md) has the rules that must always hold, and the finer points.
 
-## What's proved
-These are proved of `clean`, the function that Go calls, for any file and any valid options, whenever it returns. They're about the words and speakers that were found in the file. Finding those, and writing the new cues out as WebVTT, is only tested. So is which words end a sentence or have punctuation after them, which several rules depend on.
+## What's proved, and what's only tested
+What's called proved here holds of `clean`, the function that Go calls, for any file and any valid options, whenever it returns. The proofs are about the words and speakers that were found in the file. Finding those, and writing the new cues out as WebVTT, is only tested. So is which words end a sentence or have punctuation after them, which several rules depend on.
+
+To check it all, run `stet prove --thorough` and then `stet test --thorough --scripts`.
+
+### Which words are kept
+This is proved:
 - A word is dropped only if it's among a speaker's first words in a cue, and those match the end of that speaker's latest cue, once any withdrawn words are off. The two cues have to adjoin: the gap is within `MaxGap`, and within 100 ms if somebody else's cue came in between.
-- The longest such match is always dropped, with two exceptions. A cue that begins with the end of the one before, speakers and all, has scrolled, so the rest of it is new and is kept. And a single word is kept if it ended a sentence in a longer cue and comes back written differently.
-- Matching ignores only invisible marks, the shape of an apostrophe, case, how an accent is encoded, and certain quotes and punctuation around a word. [cleanup/spelling.stet](cleanup/spelling.stet) lists those, with Unicode's list of the marks that end a sentence, and any other mark stops a match. Case and accents are handled by Stet's Unicode library, and it's only tested that this ignores nothing more.
+- The longest such match is always dropped, with two exceptions. A cue that begins with the end of the one before, speakers and all, has scrolled, so the rest of it is new and is kept. And a single word is kept if it ended a sentence in a longer cue and comes back written differently, as in "Did I say no?" and then "No, I said yes".
+- Matching ignores only invisible marks, the shape of an apostrophe, case, how an accent is encoded, and certain quotes and punctuation around a word. [cleanup/spelling.stet](cleanup/spelling.stet) lists those, with Unicode's list of the marks that end a sentence, and any other mark stops a match.
 - A cue with no words has no say in which words are dropped.
+- All remaining words appear once, in order, under their original speaker. For each speaker, the words that are written, dropped and withdrawn add up to the words in their cues. `DroppedWords` is exact.
+
+This is only tested:
+- Stet's Unicode library, which handles case and accents, ignores nothing more than those.
+- The invisible marks are the right ones, such as `&lrm;`, and they change nothing that can be seen.
+- A cue with no words changes nothing else, apart from `BackwardCues`.
+- A conversation comes back exactly from cues that scroll over it, even if people repeat themselves or roll at once.
+- A Chinese or Japanese sentence that grows a character at a time is written once.
+
+### Corrections
+This is proved:
 - Words are withdrawn exactly when a speaker's cue adjoins their latest, hasn't scrolled, and repeats none of it, but would repeat at least two words if those were gone. They're the fewest that will do, from the end of that latest cue, at most `MaxRevisedWords`, and none was found to end a sentence.
-- All remaining words appear once, in order, under their original speaker. For each speaker, the words that are written, dropped and withdrawn add up to the words in their cues.
-- A word that its cue attached to punctuation gains a space in just two cases, apart from following a label: if `MaxRevisedWords` is 0 and the word that's written before it has no punctuation, or if the two would be read as one. Whether they would is only tested.
-- With `ShowNames` off, the captions have those words and nothing else. With it on, they have the same words, and a label before each turn but an unnamed first one. Each label is in a cue of the person whose words follow it. That a label shows their name, and isn't blank or someone else's, is only tested.
 - With `MaxRevisedWords` at 0, nothing is withdrawn and each word keeps its first spelling. Above 0 it has its last, which always matches the first.
-- `Revisions` has each speaker's revisions in order, under their name, with the later cue's start and both texts as the source showed them, and nothing else. The order between different speakers' revisions is only tested.
-- Every cue ends after it starts, the cues start in order, and nobody has two on screen at once.
+- `Revisions` has each speaker's revisions in order, under their name, with the later cue's start and both texts as the source showed them, and nothing else.
+
+This is only tested:
+- Different speakers' revisions are in the right order.
+- Each script's full stop, question mark and exclamation mark acts as "." does, behind any closing quote or bracket. They're compared with Unicode's lists.
+- A meeting is timed as though no cue had shown its withdrawn words, and a respelled word keeps its time.
+
+### Lines, spaces and labels
+This is proved:
 - Every cue keeps to `MaxLines` and `MaxLineLength`, except that a word longer than a line stands alone. A line's length is its spaces and each word's visible characters, a label's too, as Stet's Unicode library counts them.
-- A cue is in a listed passage exactly when it's over `MaxCharsPerSecond`, by the same count. The passages are in order, share no cue, and have their own cues' speaker, times and spoken words, without any label.
+- A word that its cue attached to punctuation gains a space in just two cases, apart from following a label. One is that `MaxRevisedWords` is 0 and the word that's written before it has no punctuation. The other is that the two were found to read as one word.
+- With `ShowNames` off, the captions have the remaining words and nothing else. With it on, they have the same words, and a label before each turn but an unnamed first one. Each label is in a cue of the person whose words follow it.
+
+This is only tested:
+- Lines and cues break in the right places.
+- Two words that would read as one are found, and two words aren't run together where every cue had punctuation between them.
+- A label shows its speaker's name, and isn't blank or someone else's. It stays with its first word wherever there's room, and takes none of the words' time.
+
+### Times
+This is proved:
+- Every cue ends after it starts, the cues start in order, and nobody has two on screen at once.
+- Each cue is given a deadline and starts by it, unless it starts together with an earlier cue, or a millisecond after one of its own speaker's.
+
+This is only tested:
+- That deadline is two seconds after the words leave the source's screen. No cue starts before the source showed its first word, or more than two seconds late, beyond what a millisecond for each cue forces.
+- Catching up shares the time evenly, and changes no times where nothing is late. The times are otherwise near the original's.
+
+### Turns and fast passages
+This is proved:
 - There's one turn for each run of one speaker's cues, with its times and all of its spoken words, without its label.
-- `DroppedWords` and `BackwardCues` are exact. Once a file's cues have been read, no later step refuses it.
+- A cue is in a listed passage exactly when it's over `MaxCharsPerSecond`, with its characters counted as for a line's length. The passages are in order, share no cue, and have their own cues' speaker, times and spoken words, without any label.
 
-The two-second limit on lateness is only partly proved. Each cue is given a deadline, and is proved to start by it, unless it starts together with an earlier cue, or a millisecond after one of its own speaker's. That the deadline is two seconds after the words leave the source's screen is only tested.
+This is only tested:
+- One passage ends and the next begins in the right place, and a passage's `CharsPerSecond` is right.
 
-One part of the format is proved too: a time of under 2^32 hours reads back as it was written.
+### Reading, writing and calling
+This is proved:
+- A time of under 2^32 hours reads back as it was written.
+- Once a file's cues have been read, no later step refuses it. `BackwardCues` is exact.
 
-## What's only tested
-- The rest of reading and writing WebVTT: which files are refused, that no word is skipped, the order of the cues, dividing text into words, and finding each word's speaker. Generated names and words are written and read back.
-- That words in brackets are kept, under their speaker, whatever character follows a tag's name.
-- That each script's full stop, question mark and exclamation mark acts as "." does, behind any closing quote or bracket. They're compared with Unicode's lists.
-- That a Chinese or Japanese sentence which grows a character at a time is written once, and that two words aren't run together where every cue had punctuation between them.
-- Which characters are invisible marks, such as `&lrm;`, and that they change nothing that can be seen.
-- That a cue with no words changes nothing else, apart from `BackwardCues`.
-- The written file as a whole. Generated meetings vary the spellings, the speakers, the order of cues and every option but `MaxMemory`. The written words, the labels and the revisions are compared with a plain model, and the turns and fast passages with the written cues.
-- That a conversation comes back exactly from cues that scroll over it, even if people repeat themselves or roll at once.
-- That a meeting is timed as though no cue had shown its withdrawn words, and that a respelled word keeps its time.
-- That no cue starts before the source showed its first word, or more than two seconds late, beyond what a millisecond for each cue forces. Generated meetings are compared with a plain model of when each word is on screen.
-- That catching up shares the time evenly, and changes no times where nothing is late. How near the times otherwise are to the original's.
-- That a label stays with its first word wherever there's room, and takes none of the words' time.
-- Where lines and cues break, where one passage ends and the next begins, and a passage's `CharsPerSecond`.
-- That a call finishes without a panic, even on a damaged file.
-- The Go package and its command, including concurrent calls and very large files.
+This is only tested:
+- The right files are refused, no word is skipped, the cues are put in order, text is divided into the right words, and each word gets its speaker. Generated names and words are written and read back.
+- Words in brackets are kept, under their speaker, whatever character follows a tag's name.
+- The written file is right as a whole. Generated meetings vary the spellings, the speakers, the order of cues and every option but `MaxMemory`. The written words, the labels, the revisions and the lateness are compared with a plain model, and the turns and fast passages with the written cues.
+- A call finishes without a panic, even on a damaged file.
+- The Go package and its command work, even with concurrent calls and very large files.
 
-Options, and any index or sum that the compiler couldn't prove safe, are checked at run time. So is that no word of the source is marked as a label. A failed check is returned as an error.
+The options are checked on every call, and so is any index or sum that the compiler couldn't prove safe. So is that no word of the source is marked as a label. A failed check is returned as an error.
 
 ## Where things are
 - captions.stet is the interface, and speech.stet has the words and cues that the steps share.
 - webvtt/ reads and writes the format.
-- cleanup/ has the steps, in this order: overlap (with seam, spelling and revision), revision_list, corrections (with its laws in accounting), timing, spacing, labels, layout, deadlines, schedule (with catch_up) and pace.
-- tests/ compares whole files with plain models and known answers.
+- text/ divides text into words, and says which marks are punctuation and which are invisible.
+- cleanup/ has the steps, in this order: overlap (with seam, spelling and revision, and its specification in overlap_rules), revision_list, corrections (with its laws in accounting), timing, spacing, labels, layout, deadlines, schedule (with catch_up) and pace.
+- A module's own tests are in the .tests file beside it. tests/ checks whole files, and each file there is named for its rule, apart from plain_model.tests, which compares the whole result with a slow model. What they share is in tests/helpers/.
 - go/ has the Go package and the command. test/hosts.sh runs their tests.
